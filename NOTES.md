@@ -1,0 +1,28 @@
+# Notes
+
+## Open questions about the spec
+1. **Half-decibel steps alone don't hide the percentiles. How much accuracy is the license worth?**
+   A caller chooses the link's length. By searching for the length at which the margin goes up a
+   step, and inverting the published formula, it would get a site's rain rate to many digits. So the
+   package first rounds that rate up to the top of a fixed band, 5 mm/h or 10% wide, whichever is
+   more, and works from the band alone. The price is a margin that can be higher than the site needs,
+   by about 10% where the rain is heavy and more where it's light. The band can still be worked out.
+   Does the license allow that much? If not, or if it allows more, change the list in bands.stet
+   before any answers go out, since answers from two lists together give a narrower band.
+2. **The spec names no propagation method, band or file format.** The package uses ITU-R P.530-17
+   and P.838-3, from 1 to 100 GHz and from 99% to 99.999%, and CSV files as README.md describes.
+   The formulas and the reference values in the tests were written without the ITU's texts at hand.
+   An engineer should compare them with those texts before the answers go into reports.
+3. **P.530's `log10 (f/10)^0.8` can be read two ways.** The package takes `log10((f/10)^0.8)`, which
+   gives the larger margin, by up to about 3%.
+4. **How long a record is enough?** The package asks only for the 10,000 measured minutes that 0.01%
+   of the time needs. It doesn't check that they cover whole years, and a dry season's records would
+   give too small a margin.
+
+## Rules that must always hold
+1. A margin is a whole number of half-decibel steps, and is never below the exact margin.
+2. A larger margin never gets a lower availability.
+3. A link whose length isn't positive, or whose frequency is outside the band, is refused.
+4. No answer or error holds a raw rain rate or percentile, and no series of questions reveals one.
+5. No record can be read through the package, and the package never changes the records.
+6. Hiding the rain rate never makes a link look more reliable than the method says it is.
