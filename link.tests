@@ -1,0 +1,16 @@
+fn refusal_of(length_km: F64, frequency_ghz: F64) -> Refusal? {
+  Link { length_km, frequency_ghz, polarization: :vertical }.refusal()
+}
+
+test "any positive length is accepted, up to both edges of the band" {
+  expect refusal_of(each(5e-324, 12.0, F64.max_value()), each(1.0, 23.0, 100.0)) is none
+}
+
+test "a length that isn't a positive number is refused" {
+  expect refusal_of(each(0.0, -0.0, -3.0, 0.0 / 0.0, F64.infinity()), 23.0) == :bad_length
+}
+
+test "a frequency outside the band is refused" {
+  frequency_ghz = each(-23.0, 0.0, 0.999, 100.001, 0.0 / 0.0, F64.infinity())
+  expect refusal_of(12.0, frequency_ghz) == :unsupported_frequency
+}
