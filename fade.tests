@@ -1,0 +1,49 @@
+import ./link { Polarization }
+
+fn matches(link: Link, rate_mm_h: F64, availability: Covered, expected_db: F64) -> Bool {
+  (FadeCurve.at_rate(link, rate_mm_h).exact_db(availability) / expected_db - 1.0).abs() < 0.001
+}
+
+fn link_of(length_km: F64, frequency_ghz: F64, polarization: Polarization) -> Link {
+  Link { length_km, frequency_ghz, polarization }
+}
+
+// These were worked out separately, from the rounded k and alpha in P.838's table.
+test "fades match worked examples" {
+  expect matches(link_of(10.0, 20.0, :horizontal), 45.0, 99.99, 29.785)
+  expect matches(link_of(10.0, 20.0, :horizontal), 45.0, 99.999, 58.614)
+  expect matches(link_of(10.0, 20.0, :vertical), 45.0, 99, 2.6624)
+  expect matches(link_of(25.0, 15.0, :vertical), 60.0, 99.995, 51.689)
+  expect matches(link_of(40.0, 6.0, :horizontal), 98.0, 99.999, 21.476)
+}
+
+test "a short path's distance factor is capped" {
+  expect matches(link_of(0.2, 80.0, :vertical), 30.0, 99.9, 2.3802)
+}
+
+test "a higher availability always means a deeper fade" {
+  curve = FadeCurve.at_rate(link_of(10.0, each(1.0, 10.0, 38.0, 100.0), :vertical), 45.0)
+  for units in min_percent.units..max_percent.units {
+    expect curve.exact_db(Percent.units(units)) < curve.exact_db(Percent.units(units + 1))
+  }
+}
+
+test "the method itself can give lighter rain a deeper fade" {
+  long = link_of(60.0, 1.0, :horizontal)
+  lighter = FadeCurve.at_rate(long, 60.0).exact_db(99.99)
+  expect lighter > FadeCurve.at_rate(long, 90.0).exact_db(99.99)
+  expect lighter <= FadeCurve.up_to_rate(long, 90.0).exact_db(99.99)
+}
+
+test "a curve up to a rate covers every lighter rate, and is no deeper than that takes" {
+  length_km = each(0.1, 5.0, 30.0, 45.0, 60.0, 100.0, 300.0)
+  path = link_of(length_km, each(1.0, 2.0, 4.0, 6.0, 11.0, 38.0, 100.0), each(Polarization.all))
+  var deepest = 0.0
+  for tenths in 0..=1000 {
+    rate_mm_h = F64(tenths) / 10.0
+    deepest = max(deepest, FadeCurve.at_rate(path, rate_mm_h).exact_db(99.99))
+    if tenths > 0 and tenths % 50 == 0 {
+      expect deepest <= FadeCurve.up_to_rate(path, rate_mm_h).exact_db(99.99) <= deepest * 1.05
+    }
+  }
+}
