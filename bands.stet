@@ -1,0 +1,123 @@
+// Reduces a site's records to the one thing that answers may depend on: the band that holds its
+// reference rate, which is the rain rate that's exceeded 0.01% of the time.
+//
+// Rounding the answers isn't enough to hide that rate. A caller could search for the length at
+// which a margin goes up a step, and invert the formula. Here, all that such a search finds is the
+// band.
+
+import ./fade { FadeCurve }
+import ./link { Link }
+
+// The top of each band, in mm/h. A band starts just above the one before it, and the first at 0.
+pub const band_tops: [Int; band_count] = [
+  5, 10, 15, 20, 25, 30, 35, 40, 45, 50, 55, 61, 68, 75, 83, 92, 102, 113, 125, 138, 152, 168, 185,
+  204, 225, 248, 273, 301, 332, 366, 403, 444, 489, 538, 592, 652, 718, 790, 869, 956, 1052, 1158,
+  1274, 1402, 1543, 1698, 1868, 2055, 2261, 2500,
+]
+
+const band_count = 50
+pub type Band = Int where 0 <= it < band_count
+
+// A minute's rain in mm/h, rounded up, which never moves it to another band. The heaviest minute
+// ever reported is about 2,300, so anything above this is a fault or a code such as 9999.
+pub type Rate = Int where 0 <= it <= 2500
+
+// 0.01% of the time is one minute in this many.
+pub const minutes_per_exceedance = 10_000
+
+// Only this module can look inside, and even a debugging trace shows nothing.
+pub sealed Licensed
+pub type Climate = Licensed<Band>
+
+fn band_of(climate: Climate) -> Band { reveal climate }
+
+// Counts a site's minutes as they're read, so that no rate is kept.
+pub type Tally {
+  minutes: Size = 0,
+  minutes_above: [Size; band_count] = [0; band_count],
+  pub readonly rates: ProofOnly<List<Rate>> = proof_only([]),
+}
+  claim @minutes == @rates.size
+  claim every band in 0..band_count {
+    @minutes_above[band] == @rates.count(rate => rate > band_tops[band])
+  }
+
+pub fn Tally.new() -> Tally {
+  claim result.rates.size == 0
+
+  Tally {}
+}
+
+pub fn Tally.add(edit self, rate: Rate) {
+  claim @rates == old @rates + [rate]
+
+  @minutes += 1
+  @rates = proof_only(@rates + [rate])
+  for band, top in band_tops {
+    if rate <= top { break }
+    @minutes_above[band] += 1
+  }
+}
+
+// Whether it rains harder than `limit` for at most 0.01% of the minutes.
+spec fn is_rarely_exceeded(rates: [Rate], limit: Int) -> Bool {
+  rates.count(rate => rate > limit) * 10_000 <= rates.size
+}
+
+// Returns none if there are too few minutes for 0.01% of them to be a whole one.
+pub fn Tally.climate(self) -> Climate? {
+  claim (result is none) == (@rates.size < 10_000)
+  claim if result is some(climate) { is_rarely_exceeded(@rates, band_tops[band_of(climate)]) }
+  claim if result is some(climate) {
+    every band in 0..band_of(climate) { not is_rarely_exceeded(@rates, band_tops[band]) }
+  }
+
+  if @minutes < minutes_per_exceedance { return none }
+  allowed = @minutes / minutes_per_exceedance
+  band = @minutes_above.find_where(minutes => minutes <= allowed)
+    else panic("no rate is above the last band")
+  Licensed(band)
+}
+
+// Returns a link's fades at the worst site that this band could hold.
+pub fn fade_curve(climate: Climate, link: Link) -> FadeCurve {
+  FadeCurve.up_to_rate(link, F64(band_tops[band_of(climate)]))
+}
+
+// The bands are wide, so knowing one isn't knowing the rate.
+pub proof fn bands_are_wide(band: Band) {
+  spec bottom = if band == 0 { 0 } else { band_tops[band - 1] }
+
+  claim band_tops[band] - bottom >= 5
+  claim (band_tops[band] - bottom) * 10 >= bottom
+}
+
+// Whether `rate` is the lowest that's exceeded for at most 0.01% of the minutes.
+spec fn is_reference_rate(rates: [Rate], rate: Int) -> Bool {
+  is_rarely_exceeded(rates, rate) and not is_rarely_exceeded(rates, rate - 1)
+}
+
+// Two sites whose reference rates share a band have the same fades on every link, however else
+// their records differ. So no series of questions can tell them apart.
+pub proof fn only_the_band_shows(a: Tally, rate_a: Rate, b: Tally, rate_b: Rate, link: Link) {
+  require is_reference_rate(a.rates, rate_a), is_reference_rate(b.rates, rate_b)
+  require every top in band_tops { (rate_a <= top) == (rate_b <= top) }
+
+  claim if a.climate() is some(first) and b.climate() is some(second) {
+    identical(fade_curve(first, link), fade_curve(second, link))
+  }
+
+  if a.climate() is some(first) and b.climate() is some(second) {
+    limit_covers_rate(a.rates, rate_a, band_tops[band_of(first)])
+    limit_covers_rate(a.rates, rate_a, band_tops[band_of(second)])
+    limit_covers_rate(b.rates, rate_b, band_tops[band_of(first)])
+    limit_covers_rate(b.rates, rate_b, band_tops[band_of(second)])
+    prove band_of(first) == band_of(second)
+  }
+}
+
+proof fn limit_covers_rate(rates: [Rate], reference_rate: Int, limit: Int) {
+  require is_reference_rate(rates, reference_rate)
+
+  claim is_rarely_exceeded(rates, limit) == (reference_rate <= limit)
+}

@@ -1,0 +1,35 @@
+// Tallies these rates among enough dry minutes to make up the total.
+fn tally_of(wet: [Rate], minutes: Int) -> Tally {
+  var tally = Tally.new()
+  for rate in wet { tally.add(rate) }
+  for _ in wet.size..minutes { tally.add(0) }
+  tally
+}
+
+fn top_for(wet: [Rate], minutes: Int) -> Int? {
+  climate = try tally_of(wet, minutes).climate()
+  band_tops[reveal climate]
+}
+
+test "0.01% of the time takes 10,000 minutes" {
+  expect top_for([], each(0, 9_999)) is none
+  expect top_for([], 10_000) == 5
+}
+
+test "the heaviest 0.01% of the minutes are left out, and no more" {
+  expect top_for([120, 42, 8], 19_999) == 45
+  expect top_for([120, 42, 8], 20_000) == 10
+}
+
+test "a rate on a band's top is in that band" {
+  expect top_for([45, 45], 10_000) == 45
+  expect top_for([46, 46], 10_000) == 50
+  expect top_for([2500, 2500], 10_000) == 2500
+}
+
+test "the band is the one that sorting the minutes finds" (wet: List<u8>) {
+  heaviest_first = wet.sorted().reversed()
+  reference_rate = if wet.size > 1 { Int(heaviest_first[1]) } else { 0 }
+  expected = band_tops.first_where(top => top >= reference_rate) else panic("a u8 has a band")
+  expect top_for(wet.map(rate => Rate(rate)), 10_000) == expected
+}
