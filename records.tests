@@ -1,0 +1,68 @@
+import ./fade { FadeCurve }
+import ./link { Link }
+import ./samples { file_of, header, row }
+
+fn read(bytes: [u8], chunk_size: Int = 4096) -> Climate {
+  var reader = Reader.new()
+  for chunk in bytes.chunks(chunk_size) { reader.add(chunk) }
+  reader.finish()
+}
+
+// A climate is sealed from these tests too, so they recognize its band by a link's fade.
+fn has_band_top(climate: Climate, top: F64) -> Bool {
+  path = Link { length_km: 10.0, frequency_ghz: 20.0, polarization: :horizontal }
+  bands.fade_curve(climate, path).exact_db(99.99) == FadeCurve.at_rate(path, top).exact_db(99.99)
+}
+
+test "a file gives the same band however it's cut into chunks" {
+  expect has_band_top(read(file_of(["3", "97.5", "42.1"]), each(1, 7, 1 << 20)), 45.0)
+}
+
+test "a rate just over a band's top is in the next band" {
+  expect has_band_top(read(file_of(["99", "45.0"])), 45.0)
+  expect has_band_top(read(file_of(["99", "45.001"])), 50.0)
+}
+
+test "a spreadsheet's export is read" {
+  plain = file_of([`"99"`, " 4.21e1 "])
+  expect has_band_top(read("\u{feff}" + plain.replace("\n", "\r\n") + "\r\n"), 45.0)
+  expect has_band_top(read(plain.replace("\n", ",note\n")), 45.0)
+}
+
+test "the last line needs no ending" {
+  expect has_band_top(read(file_of(["99"], 9_999) + row(9_999, "42").trim()), 45.0)
+}
+
+test "minutes that weren't measured don't count as dry" {
+  expect read(file_of(["99", "42", ""])) fails :too_few_minutes
+  expect read(file_of(["99", "42"], 9_998) + row(50_000, "0")) fails :too_few_minutes
+  expect has_band_top(read(file_of(["99", "42"], 9_999) + row(50_000, "0")), 45.0)
+}
+
+test "an empty file has too few minutes" { expect read(each("", header)) fails :too_few_minutes }
+
+test "an impossible rate is refused by its line" {
+  rate = each("-0.1", "-9999", "9999", "2500.1", "1e300", "NaN", "inf", "12 mm")
+  expect read(file_of(["2500", rate], 5)) fails :bad_rate(3)
+}
+
+test "a repeated, earlier or partial minute is refused" {
+  next = each(row(5, "0"), row(4, "0"), row(6, "0").replace(":00.000Z", ":30.000Z"))
+  expect read(header + row(5, "0") + next) fails :out_of_step(3)
+}
+
+test "five-minute records are refused" {
+  var text = Text(header)
+  for step in 0..10_000 { text.add(row(5 * step, "0")) }
+  expect read(text) fails :not_every_minute
+}
+
+test "a file of another shape is refused" {
+  expect read(each("time,rain\n", "when,rate_mm_h\n") + row(0, "1")) fails :missing_column
+  expect read(header + "\nyesterday,1\n") fails :bad_time(3)
+  expect read(header + row(0, each("1,5", `"1`))) fails :not_csv(2)
+}
+
+test "no bytes make the reader panic" (bytes: List<u8>) {
+  expect read(concat([header, row(0, "1"), bytes])) fails _
+}
