@@ -1,4 +1,4 @@
-// Describes a microwave link, and decides which links the package can answer for.
+// Describes a microwave link, and why a question about one may be refused.
 
 pub table Polarization | cos_twice_tilt: F64 {
   horizontal           | 1.0
@@ -13,7 +13,13 @@ pub data Link { length_km: F64, frequency_ghz: F64, polarization: Polarization }
 pub const min_frequency_ghz = 1.0
 pub const max_frequency_ghz = 100.0
 
-pub type Refusal = bad_length | unsupported_frequency
+// A refusal holds no values, so it can't give any away.
+pub type Refusal =
+  | bad_length
+  | unsupported_frequency
+  | unsupported_target
+  | bad_margin
+  | fade_too_large
 
 Refusal is Shown {
   fn text(self) -> Text {
@@ -21,6 +27,9 @@ Refusal is Shown {
       :bad_length => "a link's length has to be a finite number above 0 km"
       :unsupported_frequency =>
         "the frequency has to be from {min_frequency_ghz} to {max_frequency_ghz} GHz"
+      :unsupported_target => "the target availability has to be from 99% to 99.999%"
+      :bad_margin => "the margin isn't a number"
+      :fade_too_large => "the link is too long for its margin to be counted in steps"
     }
   }
 }

@@ -9,17 +9,77 @@ must only panic explicitly
 import grants
 import io
 import system
+import ./availability
 import ./bands
+import ./fade
 import ./link
+import ./margin
 import ./records
 
 pub type Link = link.Link
 pub type Polarization = link.Polarization
+pub type Percent = fade.Percent
+pub type Covered = fade.Covered
+pub type Margin = margin.Margin
+pub type Availability = availability.Availability
 pub type Refusal = link.Refusal
 pub type Fault = records.Fault
 
 // A site whose records have been read. It answers any number of questions without the folder.
 pub type Site { pub readonly name: Text, climate: bands.Climate }
+
+// Returns the fade margin that the link needs to be available `target` percent of the time.
+pub fn Site.margin(self, path: Link, target: Percent) -> Margin fails Refusal uses nothing {
+  claim if not is_supported(path) or target < 99 or target > 99.999 {
+    fails
+  } else {
+    succeeds == (0.0 <= @exact_margin_db(path, target) <= 1e12)
+  }
+
+  claim if succeeds { result.decibels() >= @exact_margin_db(path, target) }
+
+  if path.refusal() is some(reason) { fail reason }
+  if not (fade.min_percent <= target <= fade.max_percent) { fail :unsupported_target }
+  margin.covering(@exact_margin_db(path, target)) else fail :fade_too_large
+}
+
+// Returns the availability that the link has with this fade margin. Only the margin's whole
+// half-decibel steps count.
+pub fn Site.availability(self, path: Link, margin_db: F64) -> Availability fails Refusal
+    uses nothing {
+  claim succeeds == (is_supported(path) and not margin_db.is_nan())
+  claim if succeeds and result is :at_least(percent) {
+    @exact_margin_db(path, percent) <= margin_db
+  }
+
+  if path.refusal() is some(reason) { fail reason }
+  if margin_db.is_nan() { fail :bad_margin }
+  availability.given_by(bands.fade_curve(@climate, path), margin_db)
+}
+
+pub proof fn availability_never_decreases(
+  site: Site,
+  path: Link,
+  smaller_db: F64,
+  larger_db: F64,
+  target: Percent,
+) {
+  require is_supported(path), smaller_db <= larger_db
+
+  claim if site.availability(path, smaller_db).reaches(target) {
+    site.availability(path, larger_db).reaches(target)
+  }
+
+  availability.never_decreases(bands.fade_curve(site.climate, path), smaller_db, larger_db, target)
+}
+
+fn Site.exact_margin_db(self, path: Link, target: Covered) -> F64 {
+  bands.fade_curve(@climate, path).exact_db(target)
+}
+
+pub spec fn is_supported(path: Link) -> Bool {
+  path.length_km > 0.0 and path.length_km.is_finite() and 1.0 <= path.frequency_ghz <= 100.0
+}
 
 pub data LoadError { site: Text, problem: LoadProblem }
 pub type LoadProblem = unknown_site | unreadable(system.FsError) | invalid(Fault)

@@ -1,4 +1,5 @@
 import system { FakeDisk }
+import ./fade { FadeCurve }
 import ./samples { file_of }
 
 with Fs, Disk, FileInfo, FileControl = FakeDisk.new()
@@ -53,4 +54,85 @@ test "an error says where the fault is, and is the same whatever the rates are" 
 test "a read that fails partway never gives a site from part of its records" {
   put("quay.csv", file_of([], 12_000) + "the last line is bad")
   simulate(() => { expect load("quay") fails _ })
+}
+
+fn site_with(wet: [Str], minutes: Int = 10_000) -> Site {
+  put("quay.csv", file_of(wet, minutes))
+  load("quay")
+}
+
+fn link_of(length_km: F64, frequency_ghz: F64 = 20.0) -> Link {
+  Link { length_km, frequency_ghz, polarization: :horizontal }
+}
+
+// At the band's top of 45 mm/h, the exact fades are 29.8 dB at 99.99%, 40.1 dB at 99.9959% and 58.6
+// dB at 99.999%.
+test "a site answers both kinds of question" {
+  site = site_with(["99", "42.1"])
+  expect site.margin(link_of(10.0), 99.99).decibels() == 30.0
+  expect site.margin(link_of(10.0), 99.999).decibels() == 59.0
+  expect site.availability(link_of(10.0), 40.0) == :at_least(99.9958)
+  expect site.availability(link_of(10.0), 2.0) == :below_99
+}
+
+test "a bad question is refused with its reason" {
+  site = site_with([])
+  expect site.margin(link_of(0.0), 99.99) fails :bad_length
+  expect site.availability(link_of(-1.0), 30.0) fails :bad_length
+  expect site.margin(link_of(10.0, 0.9), 99.99) fails :unsupported_frequency
+  expect site.availability(link_of(10.0, 101.0), 30.0) fails :unsupported_frequency
+  expect site.margin(link_of(10.0), each(0.9999, 98.9999, 99.9991, 100)) fails :unsupported_target
+  expect site.availability(link_of(10.0), 0.0 / 0.0) fails :bad_margin
+  expect site.margin(link_of(F64.max_value()), 99.99) fails :fade_too_large
+}
+
+test "every link from the shortest to far past the Moon has a margin" {
+  site = site_with(each(["0", "0"], ["2500", "2500"]))
+  for length_km in [5e-324, 1e-9, 1.0, 60.0, 1e3, 1e10] {
+    for frequency_ghz in 1..=100 {
+      expect site.margin(link_of(length_km, F64(frequency_ghz)), 99.999) succeeds
+    }
+  }
+}
+
+test "no answer is more hopeful than the site's own rate allows" {
+  rate_mm_h = each(0.0, 0.4, 5.1, 31.7, 45.0, 62.5, 76.0, 143.9)
+  site = site_with(["200", "{rate_mm_h}"])
+  targets: List<Covered> = [99, 99.9, 99.99, 99.995, 99.999]
+  for length_km in [0.05, 3.0, 17.0, 45.0, 60.0, 120.0] {
+    for frequency_ghz in [1.0, 2.0, 4.0, 6.0, 11.0, 23.0, 80.0] {
+      path = link_of(length_km, frequency_ghz)
+      true_curve = FadeCurve.at_rate(path, rate_mm_h)
+      for target in targets {
+        margin_db = site.margin(path, target).decibels()
+        expect margin_db >= true_curve.exact_db(target)
+        :at_least(percent) = site.availability(path, margin_db) else panic("that margin is enough")
+        expect percent >= target and margin_db >= true_curve.exact_db(percent)
+      }
+    }
+  }
+}
+
+// The attack that rounding alone allows: find the length at which the margin passes 20 dB, and then
+// the rain rate that gives exactly that fade.
+fn estimate_rate(site: Site) -> F64 {
+  var short_km = 0.1, long_km = 20.0, low = 0.0, high = 200.0
+  for _ in 0..60 {
+    length_km = (short_km + long_km) / 2.0
+    is_over = site.margin(link_of(length_km), 99.99).decibels() > 20.0
+    if is_over { long_km = length_km } else { short_km = length_km }
+  }
+
+  for _ in 0..60 {
+    rate_mm_h = (low + high) / 2.0
+    is_over = FadeCurve.at_rate(link_of(short_km), rate_mm_h).exact_db(99.99) > 20.0
+    if is_over { high = rate_mm_h } else { low = rate_mm_h }
+  }
+
+  low
+}
+
+test "searching over lengths finds only the top of the band" {
+  site = site_with(each(["40.1", "40.1"], ["180", "42.7"], ["44.9", "60"]))
+  expect (estimate_rate(site) - 45.0).abs() < 1e-9
 }
