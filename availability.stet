@@ -60,11 +60,11 @@ fn midpoint(low: Covered, high: Covered) -> Covered {
   Percent.units((low.units + high.units + 1) / 2)
 }
 
-pub proof fn never_decreases(curve: FadeCurve, smaller_db: F64, larger_db: F64, target: Percent) {
+pub proof fn never_decreases(curve: FadeCurve, smaller_db: F64, larger_db: F64) {
   require smaller_db <= larger_db
 
-  claim if given_by(curve, smaller_db).reaches(target) {
-    given_by(curve, larger_db).reaches(target)
+  claim if given_by(curve, smaller_db) is :at_least(before) {
+    given_by(curve, larger_db) is :at_least(after) and after >= before
   }
 
   search_never_decreases(curve, smaller_db, larger_db, min_percent, max_percent)

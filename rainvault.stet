@@ -57,20 +57,14 @@ pub fn Site.availability(self, path: Link, margin_db: F64) -> Availability fails
   availability.given_by(bands.fade_curve(@climate, path), margin_db)
 }
 
-pub proof fn availability_never_decreases(
-  site: Site,
-  path: Link,
-  smaller_db: F64,
-  larger_db: F64,
-  target: Percent,
-) {
+pub proof fn availability_never_decreases(site: Site, path: Link, smaller_db: F64, larger_db: F64) {
   require is_supported(path), smaller_db <= larger_db
 
-  claim if site.availability(path, smaller_db).reaches(target) {
-    site.availability(path, larger_db).reaches(target)
+  claim if site.availability(path, smaller_db) is :at_least(before) {
+    site.availability(path, larger_db) is :at_least(after) and after >= before
   }
 
-  availability.never_decreases(bands.fade_curve(site.climate, path), smaller_db, larger_db, target)
+  availability.never_decreases(bands.fade_curve(site.climate, path), smaller_db, larger_db)
 }
 
 fn Site.exact_margin_db(self, path: Link, target: Covered) -> F64 {
