@@ -6,7 +6,7 @@
    step, and inverting the published formula, it would get a site's rain rate to many digits. So the
    package first rounds that rate up to the top of a fixed band, 5 mm/h or 10% wide, whichever is
    more, and works from the band alone. The price is a margin that can be higher than the site needs,
-   by about 10% where the rain is heavy and more where it's light. The band can still be worked out.
+   by up to 10% or 20% in heavy rain, and a larger share in light. The band can still be worked out.
    Does the license allow that much? If not, or if it allows more, change the list in bands.stet
    before any answers go out, since answers from two lists together give a narrower band.
 2. **The spec names no propagation method, band or file format.** The package uses ITU-R P.530-17
@@ -26,3 +26,13 @@
 4. No answer or error holds a raw rain rate or percentile, and no series of questions reveals one.
 5. No record can be read through the package, and the package never changes the records.
 6. Hiding the rain rate never makes a link look more reliable than the method says it is.
+
+## Other rules
+- The 0.01% rate is the lowest rate that at most 0.01% of the measured minutes exceed. Nothing is
+  interpolated.
+- One bad row refuses the whole site, and leaves the other sites alone.
+- Each row's time has to be a whole number of minutes after the one before it, so a repeat is refused.
+- A file is refused if most of its rows are more than a minute apart.
+- Hidden files and subfolders aren't sites.
+- A path over 60 km is answered, by the same formula.
+- A negative margin gives `:below_99`, and isn't refused.
