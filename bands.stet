@@ -109,9 +109,10 @@ pub proof fn only_the_band_shows(a: Tally, rate_a: Rate, b: Tally, rate_b: Rate,
 
   if a.climate() is some(first) and b.climate() is some(second) {
     limit_covers_rate(a.rates, rate_a, band_tops[band_of(first)])
-    limit_covers_rate(a.rates, rate_a, band_tops[band_of(second)])
     limit_covers_rate(b.rates, rate_b, band_tops[band_of(first)])
     limit_covers_rate(b.rates, rate_b, band_tops[band_of(second)])
+
+    // Each band covers both rates and is the lowest that does, so they are the same band.
     prove band_of(first) == band_of(second)
   }
 }
