@@ -42,5 +42,7 @@ test "the margin for a target gives that target back" {
 
 test "an availability is shown as a bound" {
   expect "{Availability.below_99}" == "below 99%"
+  expect "{Availability.at_least(99)}" == "at least 99%"
+  expect "{Availability.at_least(99.9959)}" == "at least 99.9959%"
   expect "{Availability.at_least(99.995)}" == "at least 99.995%"
 }

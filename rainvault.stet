@@ -36,7 +36,11 @@ pub fn Site.margin(self, path: Link, target: Percent) -> Margin fails Refusal us
     succeeds == (0.0 <= @exact_margin_db(path, target) <= 1e12)
   }
 
+  // The margin covers the fade, and one step less wouldn't.
   claim if succeeds { result.decibels() >= @exact_margin_db(path, target) }
+  claim if succeeds and result.half_decibel_steps > 0 {
+    decibels_in(result.half_decibel_steps - 1) < @exact_margin_db(path, target)
+  }
 
   if path.refusal() is some(reason) { fail reason }
   if not (fade.min_percent <= target <= fade.max_percent) { fail :unsupported_target }
@@ -52,9 +56,22 @@ pub fn Site.availability(self, path: Link, margin_db: F64) -> Availability fails
     @exact_margin_db(path, percent) <= margin_db
   }
 
+  // The answer agrees with `margin`: this margin is enough for it, and not for the next one up.
+  claim if succeeds {
+    match result {
+      :below_99 => not @is_enough(path, margin_db, 99)
+      :at_least(percent) => @is_enough(path, margin_db, percent)
+        and (percent == 99.999 or not @is_enough(path, margin_db, percent + 0.0001))
+    }
+  }
+
   if path.refusal() is some(reason) { fail reason }
   if margin_db.is_nan() { fail :bad_margin }
   availability.given_by(bands.fade_curve(@climate, path), margin_db)
+}
+
+pub proof fn margins_are_whole_steps(answer: Margin) {
+  claim answer.decibels() == decibels_in(answer.half_decibel_steps)
 }
 
 pub proof fn availability_never_decreases(site: Site, path: Link, smaller_db: F64, larger_db: F64) {
@@ -65,6 +82,13 @@ pub proof fn availability_never_decreases(site: Site, path: Link, smaller_db: F6
   }
 
   availability.never_decreases(bands.fade_curve(site.climate, path), smaller_db, larger_db)
+}
+
+spec fn decibels_in(half_decibel_steps: Size) -> F64 { F64(half_decibel_steps) / 2.0 }
+
+// Whether `margin_db` is at least the margin that the site gives for this target.
+spec fn Site.is_enough(self, path: Link, margin_db: F64, target: Percent) -> Bool {
+  @margin(path, target) returns needed and needed.decibels() <= margin_db
 }
 
 fn Site.exact_margin_db(self, path: Link, target: Covered) -> F64 {

@@ -75,6 +75,19 @@ test "a site answers both kinds of question" {
   expect site.availability(link_of(10.0), 2.0) == :below_99
 }
 
+// The exact fades are 2.66 dB at 99% when vertical, and when circular 2.91 dB at 99%, 41.8 dB at
+// 99.9974% and 42.3 dB at 99.9975%.
+test "vertical and circular links get their own answers, small ones included" {
+  site = site_with(["99", "42.1"])
+  vertical = Link { ..link_of(10.0), polarization: :vertical }
+  circular = Link { ..link_of(10.0), polarization: :circular }
+  expect site.margin(vertical, 99).decibels() == 3.0
+  expect site.margin(Link { ..vertical, length_km: 0.01 }, 99).decibels() == 0.5
+  expect site.availability(circular, 42.4) == :at_least(99.9974)
+  expect site.availability(circular, 3.0).reaches(99)
+  expect site.availability(circular, 2.99) == :below_99
+}
+
 test "a bad question is refused with its reason" {
   site = site_with([])
   expect site.margin(link_of(0.0), 99.99) fails :bad_length
