@@ -1,3 +1,4 @@
+import ./bands { band_tops }
 import ./link { Polarization }
 import ./method
 
@@ -75,6 +76,18 @@ test "a curve up to a rate covers every lighter rate, and is no deeper than that
     deepest = max(deepest, FadeCurve.at_rate(path, rate_mm_h).exact_db(99.99))
     if tenths > 0 and tenths % 50 == 0 {
       expect deepest <= FadeCurve.up_to_rate(path, rate_mm_h).exact_db(99.99) <= deepest * 1.05
+    }
+  }
+}
+
+test "the curve for each band's top covers every lighter rate, up to the heaviest rain" {
+  length_km = each(0.1, 30.0, 45.0, 60.0, 80.0, 120.0, 300.0)
+  path = link_of(length_km, each(1.0, 1.5, 2.0, 3.0, 5.0, 8.0, 100.0), each(Polarization.all))
+  var deepest = 0.0
+  for rate_mm_h in 0..=2500 {
+    deepest = max(deepest, method.fade_db(path, F64(rate_mm_h), 99.99))
+    if band_tops.has(rate_mm_h) {
+      expect deepest <= FadeCurve.up_to_rate(path, F64(rate_mm_h)).exact_db(99.99) * (1.0 + 1e-9)
     }
   }
 }

@@ -1,5 +1,6 @@
 import system { FakeDisk }
 import ./fade { FadeCurve }
+import ./method
 import ./samples { file_of }
 
 with Fs, Disk, FileInfo, FileControl = FakeDisk.new()
@@ -112,15 +113,48 @@ test "no answer is more hopeful than the site's own rate allows" {
   rate_mm_h = each(0.0, 0.4, 5.1, 31.7, 45.0, 62.5, 76.0, 143.9)
   site = site_with(["200", "{rate_mm_h}"])
   targets: List<Covered> = [99, 99.9, 99.99, 99.995, 99.999]
+  polarization = each(Polarization.all)
   for length_km in [0.05, 3.0, 17.0, 45.0, 60.0, 120.0] {
     for frequency_ghz in [1.0, 2.0, 4.0, 6.0, 11.0, 23.0, 80.0] {
-      path = link_of(length_km, frequency_ghz)
+      path = Link { length_km, frequency_ghz, polarization }
       true_curve = FadeCurve.at_rate(path, rate_mm_h)
       for target in targets {
         margin_db = site.margin(path, target).decibels()
         expect margin_db >= true_curve.exact_db(target)
         :at_least(percent) = site.availability(path, margin_db) else panic("that margin is enough")
         expect percent >= target and margin_db >= true_curve.exact_db(percent)
+      }
+    }
+  }
+}
+
+// Each band's bottom and top, by README.md's rule and not from the package's list. That list
+// mustn't change once answers have gone out.
+fn documented_bands() -> List<(Int, Int)> {
+  var all = List<(Int, Int)>(), bottom = 0
+  while bottom < 2261 {
+    top = bottom + max(5, bottom.ceil_div(10))
+    all.push((bottom, top))
+    bottom = top
+  }
+
+  all + [(2261, 2500)]
+}
+
+// On these links heavier rain always fades more, so the worst site in a band is at its top.
+test "both ends of every band get the plain method's answers for its top" {
+  (bottom, top) = each(documented_bands())
+  site = site_with(["2500", each("{bottom}.01", "{top}")])
+  targets: List<Covered> = [99, 99.9, 99.99, 99.999]
+  for polarization in Polarization.all {
+    for (length_km, frequency_ghz) in [(25.0, 7.0), (15.0, 11.0), (9.0, 13.0), (0.7, 80.0)] {
+      path = Link { length_km, frequency_ghz, polarization }
+      for target in targets {
+        needed_db = (method.fade_db(path, F64(top), F64(target)) * 2.0).ceil() / 2.0
+        expect site.margin(path, target).decibels() == needed_db
+        expect site.availability(path, needed_db).reaches(target)
+        expect not site.availability(path, needed_db - 0.01).reaches(target)
+        expect site.availability(path, needed_db + 0.49) == site.availability(path, needed_db)
       }
     }
   }
