@@ -64,61 +64,79 @@ spec fn is_rarely_exceeded(rates: [Rate], limit: Int) -> Bool {
   rates.count(rate => rate > limit) * 10_000 <= rates.size
 }
 
+// The lowest rate that's exceeded for at most 0.01% of the minutes.
+pub spec fn reference_rate(rates: [Rate]) -> Int {
+  claim 0 <= result <= 2500
+  claim is_rarely_exceeded(rates, result)
+  claim result == 0 or not is_rarely_exceeded(rates, result - 1)
+
+  range_list(0, 2500).find_where(limit => is_rarely_exceeded(rates, limit)) else 2500
+}
+
+// The band that holds the reference rate of these minutes.
+pub spec fn band_for(rates: [Rate]) -> Band {
+  claim reference_rate(rates) <= band_tops[result]
+  claim result == 0 or reference_rate(rates) > band_tops[result - 1]
+
+  band_tops.find_where(top => reference_rate(rates) <= top) else never
+}
+
+pub spec fn is_climate_of(climate: Climate, rates: [Rate]) -> Bool {
+  band_of(climate) == band_for(rates)
+}
+
 // Returns none if there are too few minutes for 0.01% of them to be a whole one.
 pub fn Tally.climate(self) -> Climate? {
+  claim never panics
   claim (result is none) == (@rates.size < 10_000)
   claim if result is some(climate) { is_rarely_exceeded(@rates, band_tops[band_of(climate)]) }
   claim if result is some(climate) {
     every band in 0..band_of(climate) { not is_rarely_exceeded(@rates, band_tops[band]) }
   }
 
+  claim if result is some(climate) { is_climate_of(climate, @rates) }
+
   if @minutes < minutes_per_exceedance { return none }
   allowed = @minutes / minutes_per_exceedance
+  prove @minutes_above[band_count - 1] == 0
   band = @minutes_above.find_where(minutes => minutes <= allowed)
     else panic("no rate is above the last band")
+  prove every top in band_tops {
+    is_rarely_exceeded(@rates, top) == (reference_rate(@rates) <= top)
+  } by {
+    limit_covers_rate(@rates, top)
+  }
+
   Licensed(band)
 }
 
-// Returns a link's fades at the worst site that this band could hold.
+// Returns a link's fades at the worst site that's in this band or a lighter one.
 pub fn fade_curve(climate: Climate, link: Link) -> FadeCurve {
   FadeCurve.up_to_rate(link, F64(band_tops[band_of(climate)]))
 }
 
-// The bands are wide, so knowing one isn't knowing the rate.
+// The bands are wide, so knowing one isn't knowing the rate. They're little wider than they have to
+// be, since their width costs margin.
 pub proof fn bands_are_wide(band: Band) {
   spec bottom = if band == 0 { 0 } else { band_tops[band - 1] }
 
   claim band_tops[band] - bottom >= 5
   claim (band_tops[band] - bottom) * 10 >= bottom
-}
-
-// Whether `rate` is the lowest that's exceeded for at most 0.01% of the minutes.
-spec fn is_reference_rate(rates: [Rate], rate: Int) -> Bool {
-  is_rarely_exceeded(rates, rate) and not is_rarely_exceeded(rates, rate - 1)
+  claim band_tops[band] - bottom == 5 or (band_tops[band] - bottom) * 100 <= bottom * 12
 }
 
 // Two sites whose reference rates share a band have the same fades on every link, however else
 // their records differ. So no series of questions can tell them apart.
-pub proof fn only_the_band_shows(a: Tally, rate_a: Rate, b: Tally, rate_b: Rate, link: Link) {
-  require is_reference_rate(a.rates, rate_a), is_reference_rate(b.rates, rate_b)
-  require every top in band_tops { (rate_a <= top) == (rate_b <= top) }
+pub proof fn only_the_band_shows(a: Tally, b: Tally, link: Link) {
+  require band_for(a.rates) == band_for(b.rates)
 
   claim if a.climate() is some(first) and b.climate() is some(second) {
     identical(fade_curve(first, link), fade_curve(second, link))
   }
-
-  if a.climate() is some(first) and b.climate() is some(second) {
-    limit_covers_rate(a.rates, rate_a, band_tops[band_of(first)])
-    limit_covers_rate(b.rates, rate_b, band_tops[band_of(first)])
-    limit_covers_rate(b.rates, rate_b, band_tops[band_of(second)])
-
-    // Each band covers both rates and is the lowest that does, so they are the same band.
-    prove band_of(first) == band_of(second)
-  }
 }
 
-proof fn limit_covers_rate(rates: [Rate], reference_rate: Int, limit: Int) {
-  require is_reference_rate(rates, reference_rate)
+proof fn limit_covers_rate(rates: [Rate], limit: Int) {
+  require limit >= 0
 
-  claim is_rarely_exceeded(rates, limit) == (reference_rate <= limit)
+  claim is_rarely_exceeded(rates, limit) == (reference_rate(rates) <= limit)
 }
