@@ -2,7 +2,8 @@
 
 import csv
 import time
-import ./bands { Climate, Rate, Tally }
+import ./bands { Climate, Rate }
+import ./series { Minute, Series }
 
 // A fault gives a line number at most. Never add a cell's text or value, which is licensed.
 pub type Fault =
@@ -32,17 +33,10 @@ Fault is Shown {
 const time_column = "time"
 const rate_column = "rate_mm_h"
 
-pub unique type Reader {
-  rows: csv.LineReader,
-  partial_line: List<u8> = [],
-  last_time: Moment? = none,
-  one_minute_steps: Size = 0,
-  longer_steps: Size = 0,
-  tally: Tally,
-}
+pub unique type Reader { rows: csv.LineReader, partial_line: List<u8> = [], series: Series }
 
 pub fn Reader.new() -> Reader {
-  Reader { rows: csv.named_line_reader(','), tally: Tally.new() }
+  Reader { rows: csv.named_line_reader(','), series: Series.new() }
 }
 
 pub fn Reader.add(edit self, chunk: [u8]) fails Fault {
@@ -55,15 +49,13 @@ pub fn Reader.add(edit self, chunk: [u8]) fails Fault {
 pub fn Reader.finish(edit self) -> Climate fails Fault {
   if not @partial_line.is_empty() { @end_line() }
   if @rows.end() is :invalid(_) { fail :not_csv(@rows.error_line()) }
-
-  // Averages over longer times flatten a storm's peak, and would give too small a margin.
-  if @longer_steps > @one_minute_steps { fail :not_every_minute }
-  @tally.climate() else fail :too_few_minutes
+  if @series.is_too_coarse() { fail :not_every_minute }
+  @series.climate() else fail :too_few_minutes
 }
 
 fn Reader.end_line(edit self) fails Fault {
   match @rows.add_line(@partial_line) {
-    :row => @read_row()
+    :row => @series.add(read_minute(@rows, @series))
     :need_input => {}
     :invalid(_) => fail :not_csv(@rows.error_line())
   }
@@ -71,28 +63,19 @@ fn Reader.end_line(edit self) fails Fault {
   @partial_line.clear()
 }
 
-fn Reader.read_row(edit self) fails Fault {
-  line = @rows.line
-  time_cell = @rows.get(time_column) else fail :missing_column
-  minute = time.parse(time_cell.trim()) else fail :bad_time(line)
-  @advance_to(minute, line)
+// Reads the current row, which has to follow the earlier ones.
+fn read_minute(rows: csv.LineReader, earlier: Series) -> Minute fails Fault {
+  claim if succeeds { series.can_follow(earlier.minutes, result.time) }
 
-  rate_cell = (@rows.get(rate_column) else fail :missing_column).trim()
+  line = rows.line
+  time_cell = rows.get(time_column) else fail :missing_column
+  start = time.parse(time_cell.trim()) else fail :bad_time(line)
+  if not earlier.is_in_step(start) { fail :out_of_step(line) }
 
-  // A minute that wasn't measured isn't a dry one, so it isn't counted.
-  if rate_cell.is_empty() { return }
-  @tally.add(parse_rate(rate_cell) else fail :bad_rate(line))
-}
-
-// Keeping the rows in order is what stops a minute from being counted twice.
-fn Reader.advance_to(edit self, minute: Moment, line: Int) fails Fault {
-  if @last_time is some(last) {
-    step = minute - last
-    if step < 1m or step.micros() % 60_000_000 != 0 { fail :out_of_step(line) }
-    if step == 1m { @one_minute_steps += 1 } else { @longer_steps += 1 }
-  }
-
-  @last_time = minute
+  rate_cell = (rows.get(rate_column) else fail :missing_column).trim()
+  if rate_cell.is_empty() { return Minute { time: start, rate: none } }
+  rate = parse_rate(rate_cell) else fail :bad_rate(line)
+  Minute { time: start, rate }
 }
 
 fn parse_rate(cell: Str) -> Rate? {

@@ -57,6 +57,24 @@ test "five-minute records are refused" {
   expect read(text) fails :not_every_minute
 }
 
+// A dry file that has this many steps of one minute, and this many of two.
+fn file_with_steps(one_minute: Int, longer: Int) -> Text {
+  var text = file_of([], one_minute + 1)
+  for step in 1..=longer { text.add(row(one_minute + 2 * step, "0")) }
+  text
+}
+
+test "a file is refused as soon as most of its steps are longer than a minute" {
+  expect read(file_with_steps(5_000, each(4_999, 5_000))) succeeds
+  expect read(file_with_steps(5_000, each(5_001, 10_000))) fails :not_every_minute
+  expect read(file_with_steps(200, 10_000)) fails :not_every_minute
+}
+
+test "a row with no rate still has to be in step" {
+  expect read(header + row(5, "") + row(5, "0")) fails :out_of_step(3)
+  expect read(header + row(5, "0") + row(5, "")) fails :out_of_step(3)
+}
+
 test "a file of another shape is refused" {
   expect read(each("time,rain\n", "when,rate_mm_h\n") + row(0, "1")) fails :missing_column
   expect read(header + "\nyesterday,1\n") fails :bad_time(3)

@@ -1,0 +1,98 @@
+// Follows a site's minutes as they're read, and keeps only the counts that its checks and its
+// climate need.
+
+import ./bands { Climate, Rate, Tally }
+
+// One row of a site's records. It has no rate if that minute wasn't measured.
+pub data Minute { time: Moment, rate: Rate? }
+
+pub type Series {
+  last_time: Moment? = none,
+  one_minute_steps: Size = 0,
+  longer_steps: Size = 0,
+  tally: Tally,
+  pub readonly minutes: ProofOnly<List<Minute>> = proof_only([]),
+}
+  // Each measured minute is tallied, and nothing else is.
+  claim @tally.rates == rates_of(@minutes)
+  claim is_in_order(@minutes)
+  claim @last_time == if @minutes.size == 0 { none } else { some(@minutes[@minutes.size - 1].time) }
+  claim @longer_steps == gap_count(@minutes)
+  claim @one_minute_steps + @longer_steps == max(@minutes.size - 1, 0)
+
+// A minute that wasn't measured isn't a dry one, so it isn't counted.
+pub spec fn rates_of(minutes: [Minute]) -> [Rate] { minutes.filter_map(minute => minute.rate) }
+
+spec fn is_whole_minutes_after(later: Moment, earlier: Moment) -> Bool {
+  later > earlier and (later.micros() - earlier.micros()) % 60_000_000 == 0
+}
+
+pub spec fn is_in_order(minutes: [Minute]) -> Bool {
+  every i in 1..minutes.size { is_whole_minutes_after(minutes[i].time, minutes[i - 1].time) }
+}
+
+pub spec fn can_follow(minutes: [Minute], time: Moment) -> Bool {
+  minutes.size == 0 or is_whole_minutes_after(time, minutes[minutes.size - 1].time)
+}
+
+// How many rows come more than a minute after the one before.
+spec fn gap_count(minutes: [Minute]) -> Int {
+  if minutes.size < 2 { return 0 }
+  last = minutes.size - 1
+  is_gap = minutes[last].time.micros() - minutes[last - 1].time.micros() > 60_000_000
+  gap_count(minutes[..last]) + if is_gap { 1 } else { 0 }
+}
+
+// Whether more than half of the steps from one row to the next are longer than a minute.
+pub spec fn is_mostly_gaps(minutes: [Minute]) -> Bool {
+  minutes.size > 1 and 2 * gap_count(minutes) > minutes.size - 1
+}
+
+pub fn Series.new() -> Series {
+  claim result.minutes.size == 0
+
+  Series { tally: Tally.new() }
+}
+
+// Keeping the rows in order is what stops a minute from being counted twice.
+pub fn Series.is_in_step(self, time: Moment) -> Bool {
+  claim result == can_follow(@minutes, time)
+
+  last = @last_time else return true
+  step = time - last
+  step >= 1m and step.micros() % 60_000_000 == 0
+}
+
+pub fn Series.add(edit self, minute: Minute) {
+  proved require can_follow(@minutes, minute.time)
+  claim @minutes == old @minutes + [minute]
+
+  if @last_time is some(last) {
+    if minute.time - last == 1m { @one_minute_steps += 1 } else { @longer_steps += 1 }
+  }
+
+  @last_time = minute.time
+  if minute.rate is some(rate) { @tally.add(rate) }
+  @minutes = proof_only(@minutes + [minute])
+}
+
+// Averages over longer times flatten a storm's peak, and would give too small a margin.
+pub fn Series.is_too_coarse(self) -> Bool {
+  claim result == is_mostly_gaps(@minutes)
+
+  @longer_steps > @one_minute_steps
+}
+
+// Returns none if too few minutes were measured.
+pub fn Series.climate(self) -> Climate? {
+  claim (result is none) == (rates_of(@minutes).size < 10_000)
+  claim if result is some(climate) { bands.is_climate_of(climate, rates_of(@minutes)) }
+
+  @tally.climate()
+}
+
+pub proof fn no_minute_is_counted_twice(series: Series, first: Size, second: Size) {
+  require first < second < series.minutes.size
+
+  claim series.minutes[second].time - series.minutes[first].time >= 1m
+}
