@@ -33,13 +33,33 @@ Fault is Shown {
 const time_column = "time"
 const rate_column = "rate_mm_h"
 
-pub unique type Reader { rows: csv.LineReader, partial_line: List<u8> = [], series: Series }
+pub unique type Reader {
+  rows: csv.LineReader,
+  partial_line: List<u8> = [],
+  pub readonly series: Series,
+  // The lines that have been passed to `rows`.
+  parsed: ProofOnly<List<u8>> = proof_only([]),
+}
 
 pub fn Reader.new() -> Reader {
+  claim result.series.minutes.size == 0, result.parsed.size == 0, result.partial_line.size == 0
+
   Reader { rows: csv.named_line_reader(','), series: Series.new() }
 }
 
 pub fn Reader.add(edit self, chunk: [u8]) fails Fault {
+  // No byte is lost, and no earlier minute is forgotten.
+  claim if succeeds {
+    @parsed + @partial_line == old @parsed + old @partial_line + chunk
+  }
+
+  claim (old @series.minutes).is_prefix_of(@series.minutes)
+
+  // Lines end at each line feed, and it fails exactly when one of them does.
+  claim before Reader.end_line(reader) { reader.partial_line.last() == '\n' }
+  claim if succeeds and not (old @partial_line).has('\n') { not @partial_line.has('\n') }
+  claim if fails fault { Reader.end_line failed fault } else { Reader.end_line never failed }
+
   for byte in chunk {
     @partial_line.push(byte)
     if byte == '\n' { @end_line() }
@@ -47,6 +67,29 @@ pub fn Reader.add(edit self, chunk: [u8]) fails Fault {
 }
 
 pub fn Reader.finish(edit self) -> Climate fails Fault {
+  // The last line is read too, and the climate is that of all the minutes.
+  claim if succeeds { @parsed == old @parsed + old @partial_line }
+  claim if succeeds { Reader.end_line never failed }
+  claim if succeeds {
+    csv.LineReader.end called and csv.LineReader.end never returned :invalid(_)
+  }
+
+  claim (old @series.minutes).is_prefix_of(@series.minutes)
+  claim if succeeds {
+    series.is_usable(@series.minutes)
+      and bands.is_climate_of(result, series.rates_of(@series.minutes))
+  }
+
+  // A file whose rows are all good is refused only for these two reasons.
+  claim if fails fault {
+    match fault {
+      :not_every_minute => series.is_mostly_gaps(@series.minutes)
+      :too_few_minutes => series.rates_of(@series.minutes).size < 10_000
+      else => Reader.end_line failed fault
+        or (csv.LineReader.end returned :invalid(_) and fault == :not_csv(@rows.error_line()))
+    }
+  }
+
   if not @partial_line.is_empty() { @end_line() }
   if @rows.end() is :invalid(_) { fail :not_csv(@rows.error_line()) }
   if @series.is_too_coarse() { fail :not_every_minute }
@@ -54,18 +97,46 @@ pub fn Reader.finish(edit self) -> Climate fails Fault {
 }
 
 fn Reader.end_line(edit self) fails Fault {
+  spec earlier = old @series.minutes
+
+  claim csv.LineReader.add_line.calls.size == 1
+  claim before csv.LineReader.add_line(_, line) { line == old @partial_line }
+  claim if succeeds {
+    @parsed == old @parsed + old @partial_line and @partial_line.size == 0
+  }
+
+  // Each row adds the minute that it holds, or fails with its own fault.
+  claim earlier.is_prefix_of(@series.minutes)
+  claim if csv.LineReader.add_line returned :row {
+    match fault_in(@rows, earlier) {
+      some(fault) => fails fault
+      none => succeeds
+        and @series.minutes.size == earlier.size + 1
+        and holds(@rows, @series.minutes[earlier.size])
+    }
+  } else if csv.LineReader.add_line returned :need_input {
+    succeeds and @series.minutes == earlier
+  } else {
+    fails fault and fault == :not_csv(@rows.error_line())
+  }
+
   match @rows.add_line(@partial_line) {
     :row => @series.add(read_minute(@rows, @series))
     :need_input => {}
     :invalid(_) => fail :not_csv(@rows.error_line())
   }
 
+  @parsed = proof_only(@parsed + @partial_line)
   @partial_line.clear()
 }
 
 // Reads the current row, which has to follow the earlier ones.
 fn read_minute(rows: csv.LineReader, earlier: Series) -> Minute fails Fault {
   claim if succeeds { series.can_follow(earlier.minutes, result.time) }
+  claim match fault_in(rows, earlier.minutes) {
+    some(fault) => fails fault
+    none => succeeds and holds(rows, result)
+  }
 
   line = rows.line
   time_cell = rows.get(time_column) else fail :missing_column
@@ -74,12 +145,43 @@ fn read_minute(rows: csv.LineReader, earlier: Series) -> Minute fails Fault {
 
   rate_cell = (rows.get(rate_column) else fail :missing_column).trim()
   if rate_cell.is_empty() { return Minute { time: start, rate: none } }
-  rate = parse_rate(rate_cell) else fail :bad_rate(line)
+  rate_mm_h = rate_cell.to_float() else fail :bad_rate(line)
+  rate = round_up(rate_mm_h) else fail :bad_rate(line)
   Minute { time: start, rate }
 }
 
-fn parse_rate(cell: Str) -> Rate? {
-  rate_mm_h = try cell.to_float()
+fn round_up(rate_mm_h: F64) -> Rate? {
+  claim (result is not none) == (0.0 <= rate_mm_h <= 2500.0)
+  claim if result is some(rate) { F64(rate) == rate_mm_h.ceil() }
+
   if rate_mm_h < 0.0 { return none }
   Rate.of(try rate_mm_h.ceil().to_int())
+}
+
+spec fn is_possible_rate(cell: Str) -> Bool {
+  cell.to_float() is some(mm_h) and 0.0 <= mm_h <= 2500.0
+}
+
+// Why the current row is refused, if it is. All that this asks of a rate is whether it's a possible
+// one.
+spec fn fault_in(rows: csv.LineReader, earlier: [Minute]) -> Fault? {
+  time_cell = rows.get("time") else return :missing_column
+  start = time.parse(time_cell.trim()) else return :bad_time(rows.line)
+  if not series.can_follow(earlier, start) { return :out_of_step(rows.line) }
+  rate_cell = rows.get("rate_mm_h") else return :missing_column
+  if rate_cell.trim().is_empty() or is_possible_rate(rate_cell.trim()) {
+    none
+  } else {
+    :bad_rate(rows.line)
+  }
+}
+
+// Whether the current row has this minute's time, and its rate once that's rounded up.
+spec fn holds(rows: csv.LineReader, minute: Minute) -> Bool {
+  time_cell = rows.get("time") else return false
+  rate_cell = rows.get("rate_mm_h") else return false
+  time.parse(time_cell.trim()) == minute.time and match minute.rate {
+    some(rate) => rate_cell.trim().to_float() is some(mm_h) and F64(rate) == mm_h.ceil()
+    none => rate_cell.trim().is_empty()
+  }
 }

@@ -75,6 +75,54 @@ test "a row with no rate still has to be in step" {
   expect read(header + row(5, "0") + row(5, "")) fails :out_of_step(3)
 }
 
+test "the columns are found by name" {
+  var text = "rate_mm_h,gauge,time\n"
+  for minute in 0..10_000 {
+    text.add("{if minute < 2 { 42 } else { 0 }},99,{samples.time_of(minute)}\n")
+  }
+
+  expect has_band_top(read(text), 45.0)
+}
+
+// A row that follows 9,998 dry ones. It may be out of step, unmeasured or impossible.
+data LateRow { step: Step, hundredths: Hundredths? }
+type Step = Int where 0 <= it <= 9
+type Hundredths = Int where -1 <= it <= 250_001
+type ChunkSize = Int where 1 <= it <= 5_000
+
+// The top of the file's band, by README.md's rules and by sorting.
+fn plain_top(late_rows: [LateRow]) -> Int fails Fault {
+  var measured = List.filled(9_998, 0)
+  for index, late in late_rows {
+    if late.step == 0 { fail :out_of_step(10_000 + index) }
+    hundredths = late.hundredths else continue
+    if not (0 <= hundredths <= 250_000) { fail :bad_rate(10_000 + index) }
+    measured.push(hundredths)
+  }
+
+  if measured.size < 10_000 { fail :too_few_minutes }
+  reference = measured.sorted().reversed()[measured.size / 10_000]
+  bands.band_tops.first_where(top => top * 100 >= reference) else panic("each rate has a band")
+}
+
+test "a file gets the band or the fault that a plain reading gives" (
+  late_rows: List<LateRow>,
+  chunk_size: ChunkSize,
+) {
+  var text = file_of([], 9_998), minute = 9_997
+  for late in late_rows {
+    minute += late.step
+    text.add(row(minute, late.hundredths.map(n => (F64(n) / 100.0).to_fixed(2)) else ""))
+  }
+
+  top = plain_top(late_rows) catch fault {
+    expect read(text, chunk_size) fails fault
+    return
+  }
+
+  expect has_band_top(read(text, chunk_size), F64(top))
+}
+
 test "a file of another shape is refused" {
   expect read(each("time,rain\n", "when,rate_mm_h\n") + row(0, "1")) fails :missing_column
   expect read(header + "\nyesterday,1\n") fails :bad_time(3)

@@ -48,6 +48,10 @@ pub spec fn is_mostly_gaps(minutes: [Minute]) -> Bool {
   minutes.size > 1 and 2 * gap_count(minutes) > minutes.size - 1
 }
 
+pub spec fn is_usable(minutes: [Minute]) -> Bool {
+  is_in_order(minutes) and not is_mostly_gaps(minutes) and rates_of(minutes).size >= 10_000
+}
+
 pub fn Series.new() -> Series {
   claim result.minutes.size == 0
 
