@@ -15,6 +15,7 @@ import ./fade
 import ./link
 import ./margin
 import ./records
+import ./series
 
 pub type Link = link.Link
 pub type Polarization = link.Polarization
@@ -26,7 +27,14 @@ pub type Refusal = link.Refusal
 pub type Fault = records.Fault
 
 // A site whose records have been read. It answers any number of questions without the folder.
-pub type Site { pub readonly name: Text, climate: bands.Climate }
+pub type Site {
+  pub readonly name: Text,
+  climate: bands.Climate,
+  // The rows of its file, which only proofs have.
+  minutes: ProofOnly<List<series.Minute>>,
+}
+  claim series.is_usable(@minutes)
+  claim bands.is_climate_of(@climate, series.rates_of(@minutes))
 
 // Returns the fade margin that the link needs to be available `target` percent of the time.
 pub fn Site.margin(self, path: Link, target: Percent) -> Margin fails Refusal uses nothing {
@@ -84,6 +92,36 @@ pub proof fn availability_never_decreases(site: Site, path: Link, smaller_db: F6
   availability.never_decreases(bands.fade_curve(site.climate, path), smaller_db, larger_db)
 }
 
+// Two sites whose 0.01% rates share a band hold just the same, apart from their names, and give the
+// same answer or refusal to every question. So no series of questions can tell them apart.
+pub proof fn only_the_band_shows(a: Site, b: Site, path: Link, target: Percent, margin_db: F64) {
+  require a.band() == b.band()
+
+  claim identical(a, Site { ..b, name: a.name, minutes: a.minutes })
+  claim if a.margin(path, target) returns answer { b.margin(path, target) == answer }
+  claim if a.margin(path, target) fails reason { b.margin(path, target) fails reason }
+  claim if a.availability(path, margin_db) returns answer {
+    b.availability(path, margin_db) == answer
+  }
+
+  claim if a.availability(path, margin_db) fails reason {
+    b.availability(path, margin_db) fails reason
+  }
+}
+
+// The exact margin is worked out for the top of the band that holds the file's own 0.01% rate.
+pub proof fn answers_are_for_the_top_of_the_band(site: Site, path: Link, target: Covered) {
+  spec top = bands.band_tops[site.band()]
+
+  claim bands.reference_rate(series.rates_of(site.minutes)) <= top
+  claim identical(
+    site.exact_margin_db(path, target),
+    fade.FadeCurve.up_to_rate(path, F64(top)).exact_db(target),
+  )
+}
+
+spec fn Site.band(self) -> bands.Band { bands.band_for(series.rates_of(@minutes)) }
+
 spec fn decibels_in(half_decibel_steps: Size) -> F64 { F64(half_decibel_steps) / 2.0 }
 
 // Whether `margin_db` is at least the margin that the site gives for this target.
@@ -127,8 +165,30 @@ pub fn site_names(folder: grants.Readable) -> List<Text> fails io.Error uses fil
 
 // Reads the file NAME.csv in the folder. That's the slow part, so keep the Site.
 pub fn load_site(folder: grants.Readable, name: Str) -> Site fails LoadError uses files.read {
+  // The site has its name and the minutes of one whole reading of its own file.
+  claim never uses series.Series.add except [records.Reader.end_line]
+  claim never uses files except [grants.Readable.read_with]
+  claim before grants.Readable.read_with(_, file_name) { file_name == name + ".csv" }
+  claim records.Reader.new.calls.size <= 1 and grants.Readable.read_with.calls.size <= 1
+  claim if succeeds {
+    grants.Readable.read_with returned _ and records.Reader.add never failed
+  }
+
+  claim if succeeds {
+    result.name == name
+      and any records.Reader.finish(reader) returned _ { result.minutes == reader.series.minutes }
+  }
+
+  // An error holds only the name, and a reason that the disk or the reader gave.
+  claim if fails error {
+    error.site == name and match error.problem {
+      :unknown_site | :unreadable(_) => grants.Readable.read_with never returned _
+      :invalid(fault) => records.Reader.add failed fault or records.Reader.finish failed fault
+    }
+  }
+
   if not is_site_name(name) { fail LoadError { site: name, problem: :unknown_site } }
-  climate = read_climate(folder, name + file_suffix) catch e {
+  read_site(folder, name) catch e {
     problem: LoadProblem = match e {
       io.Error(failure) => if failure.reason is :missing {
         :unknown_site
@@ -140,8 +200,6 @@ pub fn load_site(folder: grants.Readable, name: Str) -> Site fails LoadError use
 
     fail LoadError { site: name, problem }
   }
-
-  Site { name, climate }
 }
 
 // A slash would reach into another folder, and a name with a leading dot is a hidden file's.
@@ -149,8 +207,14 @@ fn is_site_name(name: Str) -> Bool {
   not name.is_empty() and not name.starts_with(".") and not name.has('/')
 }
 
-fn read_climate(folder: grants.Readable, file_name: Str) -> bands.Climate {
+fn read_site(folder: grants.Readable, name: Str) -> Site {
   var reader = records.Reader.new()
-  folder.read_with(file_name, chunk => reader.add(chunk))
-  reader.finish()
+  folder.read_with(name + file_suffix, chunk => {
+    claim records.Reader.add(chunk: chunk) called and records.Reader.add.calls.size == 1
+
+    reader.add(chunk)
+  })
+
+  climate = reader.finish()
+  Site { name, climate, minutes: reader.series.minutes }
 }

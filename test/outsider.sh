@@ -36,6 +36,7 @@ expect_refused() {
 
 build_with 'Console.print(site.name)' || { cat log; exit 1; }
 expect_refused private-field '_ = reveal site.climate'
+expect_refused private-field '_ = site.minutes'
 expect_refused not-printable 'Console.print("{site}")'
 expect_refused not-comparable '_ = site == site'
 expect_refused not-public '_ = site.exact_margin_db(todo(), 99)'
