@@ -14,3 +14,13 @@ test "a frequency outside the band is refused" {
   frequency_ghz = each(-23.0, 0.0, 0.999, 100.001, 0.0 / 0.0, F64.infinity())
   expect refusal_of(12.0, frequency_ghz) == :unsupported_frequency
 }
+
+test "a refusal says what's allowed" {
+  expect Refusal.all.map(reason => "{reason}") == [
+    "a link's length has to be a finite number above 0 km",
+    "the frequency has to be from 1 to 100 GHz",
+    "the target availability has to be from 99% to 99.999%",
+    "the margin isn't a number",
+    "the link is too long for its margin to be counted in steps",
+  ]
+}

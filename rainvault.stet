@@ -38,6 +38,7 @@ pub type Site {
 
 // Returns the fade margin that the link needs to be available `target` percent of the time.
 pub fn Site.margin(self, path: Link, target: Percent) -> Margin fails Refusal uses nothing {
+  claim never panics
   claim if not is_supported(path) or target < 99 or target > 99.999 {
     fails
   } else {
@@ -59,6 +60,7 @@ pub fn Site.margin(self, path: Link, target: Percent) -> Margin fails Refusal us
 // half-decibel steps count.
 pub fn Site.availability(self, path: Link, margin_db: F64) -> Availability fails Refusal
     uses nothing {
+  claim never panics except ["deep recursion"]
   claim succeeds == (is_supported(path) and not margin_db.is_nan())
   claim if succeeds and result is :at_least(percent) {
     @exact_margin_db(path, percent) <= margin_db
@@ -154,6 +156,8 @@ const file_suffix = ".csv"
 
 // Returns the names of the folder's sites, in order.
 pub fn site_names(folder: grants.Readable) -> List<Text> fails io.Error uses files.read {
+  claim never uses files except [grants.Readable.list]
+
   var names = List<Text>()
   for entry in folder.list(".") {
     name = entry.name.strip_suffix(file_suffix) else continue
@@ -178,6 +182,9 @@ pub fn load_site(folder: grants.Readable, name: Str) -> Site fails LoadError use
     result.name == name
       and any records.Reader.finish(reader) returned _ { result.minutes == reader.series.minutes }
   }
+
+  // A panic's message could hold a rate too. These two only count, and could overflow.
+  claim never panics except [series.Series.add, bands.Tally.add]
 
   // An error holds only the name, and a reason that the disk or the reader gave.
   claim if fails error {

@@ -52,6 +52,19 @@ test "an error says where the fault is, and is the same whatever the rates are" 
   expect "{load_error("quay")}" == "the records for the site quay are invalid: {fault}"
 }
 
+test "an error about a whole file is the same whatever the rates are" {
+  rate = each("0", "73.25", "118")
+  invalid = "the records for the site quay are invalid"
+  expect "{load_error("quay")}" == "there are no records for the site quay"
+
+  put("quay.csv", "time,rain\n" + samples.row(0, rate))
+  expect "{load_error("quay")}"
+    == "{invalid}: the first line has to name the columns time and rate_mm_h"
+
+  put("quay.csv", file_of([rate], 1) + samples.row(5, rate))
+  expect "{load_error("quay")}" == "{invalid}: most rows are more than a minute apart"
+}
+
 test "a read that fails partway never gives a site from part of its records" {
   put("quay.csv", file_of([], 12_000) + "the last line is bad")
   simulate(() => { expect load("quay") fails _ })
