@@ -169,6 +169,13 @@ pub fn site_names(folder: grants.Readable) -> List<Text> fails io.Error uses fil
 
 // Reads the file NAME.csv in the folder. That's the slow part, so keep the Site.
 pub fn load_site(folder: grants.Readable, name: Str) -> Site fails LoadError uses files.read {
+  // The file is looked for unless the name is empty, hidden or in another folder.
+  claim if name.is_empty() or name.starts_with(".") or name.has('/') {
+    fails and grants.Readable.read_with never called
+  } else {
+    grants.Readable.read_with called
+  }
+
   // The site has its name and the minutes of one whole reading of its own file.
   claim never uses series.Series.add except [records.Reader.end_line]
   claim never uses files except [grants.Readable.read_with]
