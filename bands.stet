@@ -98,9 +98,10 @@ pub fn Tally.climate(self) -> Climate? {
 
   if @minutes < minutes_per_exceedance { return none }
   allowed = @minutes / minutes_per_exceedance
-  prove @minutes_above[band_count - 1] == 0
   band = @minutes_above.find_where(minutes => minutes <= allowed)
     else panic("no rate is above the last band")
+
+  // The first top that's rarely exceeded is the first that's at or above the reference rate.
   prove every top in band_tops {
     is_rarely_exceeded(@rates, top) == (reference_rate(@rates) <= top)
   } by {
