@@ -14,10 +14,12 @@
    The formulas and the reference values in the tests were written without the ITU's texts at hand.
    An engineer should compare them with those texts before the answers go into reports.
 3. **P.530's `log10 (f/10)^0.8` can be read two ways.** The package takes `log10((f/10)^0.8)`, which
-   gives the larger margin, by up to about 3%.
+   gives the larger margin at most targets, by up to about 4.4%. From about 99.94% to 99.99% it gives
+   the smaller one, by up to 0.3%.
 4. **How long a record is enough?** The package asks only for the 10,000 measured minutes that 0.01%
    of the time needs. It doesn't check that they cover whole years, and a dry season's records would
-   give too small a margin.
+   give too small a margin. Nor can it tell five-minute averages from one-minute rates if the file
+   has a row for every minute, with the rates repeated or left blank.
 
 ## Rules that must always hold
 1. A margin is a whole number of half-decibel steps, and is never below the exact margin.
@@ -32,7 +34,8 @@
   interpolated.
 - One bad row refuses the whole site, and leaves the other sites alone.
 - Each row's time has to be a whole number of minutes after the one before it, so a repeat is refused.
-- A file is refused if most of its rows are more than a minute apart.
+- A file is refused if most of its rows are more than a minute apart. Exactly half is accepted, and
+  a row with no rate counts as a row.
 - Hidden files and subfolders aren't sites.
 - A path over 60 km is answered, by the same formula.
 - A negative margin gives `:below_99`, and isn't refused.

@@ -57,8 +57,8 @@ the time.
 
 Half-decibel steps alone wouldn't hide that rate, since a caller could search for the length at
 which the margin goes up a step. So the package keeps only the rate's **band**, which is 5 mm/h or
-10% wide, whichever is more, and answers for the worst site in that band. That's the *exact margin*,
-which is then rounded up. It has two consequences:
+about 10% wide, whichever is more, and answers for the worst site in that band or a lighter one.
+That's the *exact margin*, which is then rounded up. It has two consequences:
 
 - A margin can be higher than the site's own rate calls for, by up to 10% or 20% where the rain is
   heavy, and by a larger share where it's light.
@@ -69,23 +69,57 @@ The package can't guard the files themselves. A program that can grant the folde
 so limit who can run programs where the records are.
 
 ## What's proved
-- A margin is a whole number of half-decibel steps, and is never below the exact margin.
-- A larger margin never gets a lower availability, and the exact margin for a reported availability
-  is never more than the margin that was given.
+**The answers**
+- A margin is a whole number of half-decibel steps. It's never below the exact margin, and one step
+  less would be.
+- A larger margin never gets a lower availability.
+- An availability agrees with `site.margin`. The margin that was given is enough for it, and isn't
+  enough for 0.0001% more, unless the answer is already 99.999%. The answer is `:below_99` only if
+  the margin isn't enough for 99%.
 - A length that isn't positive, or a frequency outside the band, is refused. The only other
   questions that are refused have an infinite length, a target out of range, a margin that isn't a
   number, or an exact margin that isn't from 0 to 10^12 dB.
-- A site's band is the one that holds the 0.01% rate of the minutes that were counted. Two sites in
-  the same band have the same exact margins, and each band is as wide as is said above. Reading the
-  minutes from the file is only tested.
 
-The compiler also checks that a caller can't read, print or compare what's inside a `Site`, and that
-the package only reads files.
+These proofs stop at the exact margin. They show that it's worked out from the top of the site's
+band, and not that the formulas are right.
+
+**What a caller can learn**
+- Two sites in the same band hold just the same apart from their names, and give the same answer or
+  refusal to every question.
+- Each band is at least 5 mm/h wide and at least 10% wide, and none that's over 5 mm/h is over 12%.
+- A `LoadError` holds the name that was asked for and a reason. For a bad row that's the row's line
+  number and its fault, which depends only on whether the rate is a possible one, and not on its
+  value.
+- No file or question causes a panic, short of overflowing a count of minutes or running out of
+  stack or memory.
+
+They say nothing of how long a call takes, or of the text that an answer or an error is printed as.
+
+**The records**
+- `load_site` reads NAME.csv once, and no other file. It succeeds only if the read reached the end
+  and every row was good.
+- Each row gives one minute, with that row's time, and its rate rounded up to a whole mm/h. A row
+  with no rate isn't counted, and no minute is counted twice.
+- A row is refused exactly when it isn't CSV, lacks a column, has a bad time or rate, or isn't a
+  whole number of minutes after the one before. A file of good rows is refused exactly when most of
+  its steps from row to row are longer than a minute, or it has fewer than 10,000 measured minutes.
+- A site's band is the one that holds the 0.01% rate of its measured minutes.
+
+These proofs show that each chunk of the file is passed on whole, a line at a time, to Stet's CSV
+library, and they take up again at the rows that it returns. That those are the file's rows, and
+that nothing is fed in between the chunks, is only tested.
+
+The compiler also checks that a caller can't read, print or compare what's inside a `Site`, that
+`load_site` only reads, and that `site_names` only lists the folder. A public function that's added
+later needs claims of its own.
 
 ## What's only tested
-- The ITU formulas, against worked examples. NOTES.md says what an engineer should still check.
-- That the answer for a band is never more hopeful than the method's answer for the site's own rate.
-- That the margin for a target gives at least that target back, and that `decibels()` is exactly half
-  the number of steps.
-- Reading the files, up to twenty years of minutes, and that no error quotes a rate. An error holds
-  only the site's name, a line number and a reason.
+- The ITU formulas, for all three polarizations: against P.838's table, against worked examples, and
+  against a plain version of P.530 at every 0.1 GHz. NOTES.md says what an engineer should still
+  check.
+- That the answer for a band is never more hopeful than the method's answer for the site's own rate,
+  and that both ends of every band get the plain version's answers for its top.
+- That the margin for a target gives at least that target back, and that only a margin's whole steps
+  count.
+- Reading whole files, against a plain reading of generated ones, and up to twenty years of minutes.
+- Which files `site_names` lists, and that no error's text quotes a rate.
