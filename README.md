@@ -87,9 +87,9 @@ band, and not that the formulas are right.
 - Two sites in the same band hold just the same apart from their names, and give the same answer or
   refusal to every question.
 - Each band is at least 5 mm/h wide and at least 10% wide, and none that's over 5 mm/h is over 12%.
-- A `LoadError` holds the name that was asked for and a reason. For a bad row that's the row's line
-  number and its fault, which depends only on whether the rate is a possible one, and not on its
-  value.
+- A `LoadError` holds only the name that was asked for and a reason. For a bad row that's the row's
+  line number and its fault, which depends on whether the rate is a possible one, and not otherwise
+  on its value.
 - No file or question causes a panic, short of overflowing a count of minutes or running out of
   stack or memory.
 

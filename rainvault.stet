@@ -195,7 +195,7 @@ pub fn load_site(folder: grants.Readable, name: Str) -> Site fails LoadError use
 
   // An error holds only the name, and a reason that the disk or the reader gave.
   claim if fails error {
-    error.site == name and match error.problem {
+    error == LoadError { site: name, problem: error.problem } and match error.problem {
       :unknown_site | :unreadable(_) => grants.Readable.read_with never returned _
       :invalid(fault) => records.Reader.add failed fault or records.Reader.finish failed fault
     }
