@@ -57,6 +57,28 @@ test "five-minute records are refused" {
   expect read(text) fails :not_every_minute
 }
 
+test "five-minute records are refused when the minutes between them have blank rows" {
+  var text = Text(header)
+  for minute in 0..50_000 {
+    text.add(row(minute, if minute % 5 == 0 { "0" } else { "" }))
+  }
+
+  expect read(text) fails :not_every_minute
+}
+
+test "an outage's blank rows don't make five-minute records acceptable" {
+  var text = Text(header)
+  for step in 0..10_000 { text.add(row(5 * step, "0")) }
+  for minute in 50_000..61_000 { text.add(row(minute, "")) }
+  expect read(text) fails :not_every_minute
+}
+
+test "hourly blank rows don't make one-minute records unacceptable" {
+  var text = file_of(["99", "42"])
+  for hour in 0..11_000 { text.add(row(10_000 + 60 * hour, "")) }
+  expect has_band_top(read(text), 45.0)
+}
+
 // A dry file that has this many steps of one minute, and this many of two.
 fn file_with_steps(one_minute: Int, longer: Int) -> Text {
   var text = file_of([], one_minute + 1)
