@@ -17,8 +17,8 @@ pub type Series {
   claim @tally.rates == rates_of(@minutes)
   claim is_in_order(@minutes)
   claim @last_time == if @minutes.size == 0 { none } else { some(@minutes[@minutes.size - 1].time) }
-  claim @longer_steps == gap_count(@minutes)
-  claim @one_minute_steps + @longer_steps == max(@minutes.size - 1, 0)
+  claim @longer_steps == gap_count(measured_times(@minutes))
+  claim @one_minute_steps + @longer_steps == max(measured_times(@minutes).size - 1, 0)
 
 // A minute that wasn't measured isn't a dry one, so it isn't counted.
 pub spec fn rates_of(minutes: [Minute]) -> [Rate] { minutes.filter_map(minute => minute.rate) }
@@ -35,17 +35,23 @@ pub spec fn can_follow(minutes: [Minute], time: Moment) -> Bool {
   minutes.size == 0 or is_whole_minutes_after(time, minutes[minutes.size - 1].time)
 }
 
-// How many rows come more than a minute after the one before.
-spec fn gap_count(minutes: [Minute]) -> Int {
-  if minutes.size < 2 { return 0 }
-  last = minutes.size - 1
-  is_gap = minutes[last].time.micros() - minutes[last - 1].time.micros() > 60_000_000
-  gap_count(minutes[..last]) + if is_gap { 1 } else { 0 }
+spec fn measured_times(minutes: [Minute]) -> [Moment] {
+  minutes.filter_map(minute => if minute.rate is none { none } else { some(minute.time) })
 }
 
-// Whether more than half of the steps from one row to the next are longer than a minute.
+// How many of these times come more than a minute after the one before.
+spec fn gap_count(times: [Moment]) -> Int {
+  if times.size < 2 { return 0 }
+  last = times.size - 1
+  is_gap = times[last].micros() - times[last - 1].micros() > 60_000_000
+  gap_count(times[..last]) + if is_gap { 1 } else { 0 }
+}
+
+// Whether more than half of the steps from one measured minute to the next are longer than a
+// minute.
 pub spec fn is_mostly_gaps(minutes: [Minute]) -> Bool {
-  minutes.size > 1 and 2 * gap_count(minutes) > minutes.size - 1
+  times = measured_times(minutes)
+  times.size > 1 and 2 * gap_count(times) > times.size - 1
 }
 
 pub spec fn is_usable(minutes: [Minute]) -> Bool {
@@ -70,6 +76,11 @@ pub fn Series.is_in_step(self, time: Moment) -> Bool {
 pub fn Series.add(edit self, minute: Minute) {
   proved require can_follow(@minutes, minute.time)
   claim @minutes == old @minutes + [minute]
+
+  // A row with no rate does what no row would, so it can't make poor records pass for good ones.
+  claim if minute.rate is none {
+    @is_too_coarse() == (old self).is_too_coarse() and @tally.rates == old @tally.rates
+  }
 
   if @last_time is some(last) {
     if minute.time - last == 1m { @one_minute_steps += 1 } else { @longer_steps += 1 }
