@@ -19,7 +19,7 @@
 4. **How long a record is enough?** The package asks only for the 10,000 measured minutes that 0.01%
    of the time needs. It doesn't check that they cover whole years, and a dry season's records would
    give too small a margin. Nor can it tell five-minute averages from one-minute rates if the file
-   has a row for every minute, with the rates repeated or left blank.
+   has a row for every minute, with the rates repeated.
 
 ## Rules that must always hold
 1. A margin is a whole number of half-decibel steps, and is never below the exact margin.
@@ -34,8 +34,8 @@
   interpolated.
 - One bad row refuses the whole site, and leaves the other sites alone.
 - Each row's time has to be a whole number of minutes after the one before it, so a repeat is refused.
-- A file is refused if most of its rows are more than a minute apart. Exactly half is accepted, and
-  a row with no rate counts as a row.
+- A file is refused if most of the steps from one measured minute to the next are longer than a
+  minute. Exactly half is accepted, and rows with no rate make no difference.
 - Hidden files and subfolders aren't sites.
 - A path over 60 km is answered, by the same formula.
 - A negative margin gives `:below_99`, and isn't refused.

@@ -102,7 +102,7 @@ They say nothing of how long a call takes, or of the text that an answer or an e
   with no rate isn't counted, and no minute is counted twice.
 - A row is refused exactly when it isn't CSV, lacks a column, has a bad time or rate, or isn't a
   whole number of minutes after the one before. A file of good rows is refused exactly when most of
-  its steps from row to row are longer than a minute, or it has fewer than 10,000 measured minutes.
+  its measured minutes are more than a minute apart, or it has fewer than 10,000 of them.
 - A site's band is the one that holds the 0.01% rate of its measured minutes.
 
 These proofs show that each chunk of the file is passed on whole, a line at a time, to Stet's CSV

@@ -62,7 +62,7 @@ test "an error about a whole file is the same whatever the rates are" {
     == "{invalid}: the first line has to name the columns time and rate_mm_h"
 
   put("quay.csv", file_of([rate], 1) + samples.row(5, rate))
-  expect "{load_error("quay")}" == "{invalid}: most rows are more than a minute apart"
+  expect "{load_error("quay")}" == "{invalid}: most rates are more than a minute apart"
 }
 
 test "a read that fails partway never gives a site from part of its records" {

@@ -23,7 +23,7 @@ Fault is Shown {
       :bad_time(line) => "the time on line {line} isn't an RFC 3339 timestamp"
       :out_of_step(line) => "the time on line {line} isn't one or more whole minutes after the last"
       :bad_rate(line) => "the rain rate on line {line} isn't a possible number of mm/h"
-      :not_every_minute => "most rows are more than a minute apart"
+      :not_every_minute => "most rates are more than a minute apart"
       :too_few_minutes =>
         "fewer than {bands.minutes_per_exceedance.with_commas()} minutes were measured"
     }

@@ -8,6 +8,7 @@ pub data Minute { time: Moment, rate: Rate? }
 
 pub type Series {
   last_time: Moment? = none,
+  last_measured: Moment? = none,
   one_minute_steps: Size = 0,
   longer_steps: Size = 0,
   tally: Tally,
@@ -17,6 +18,7 @@ pub type Series {
   claim @tally.rates == rates_of(@minutes)
   claim is_in_order(@minutes)
   claim @last_time == if @minutes.size == 0 { none } else { some(@minutes[@minutes.size - 1].time) }
+  claim @last_measured == measured_times(@minutes).last()
   claim @longer_steps == gap_count(measured_times(@minutes))
   claim @one_minute_steps + @longer_steps == max(measured_times(@minutes).size - 1, 0)
 
@@ -82,12 +84,16 @@ pub fn Series.add(edit self, minute: Minute) {
     @is_too_coarse() == (old self).is_too_coarse() and @tally.rates == old @tally.rates
   }
 
-  if @last_time is some(last) {
-    if minute.time - last == 1m { @one_minute_steps += 1 } else { @longer_steps += 1 }
+  if minute.rate is some(rate) {
+    if @last_measured is some(last) {
+      if minute.time - last > 1m { @longer_steps += 1 } else { @one_minute_steps += 1 }
+    }
+
+    @last_measured = minute.time
+    @tally.add(rate)
   }
 
   @last_time = minute.time
-  if minute.rate is some(rate) { @tally.add(rate) }
   @minutes = proof_only(@minutes + [minute])
 }
 
