@@ -106,6 +106,16 @@ test "the columns are found by name" {
   expect has_band_top(read(text), 45.0)
 }
 
+// To CSV, the two marks are the ends of one cell, and the storm's second minute is its text.
+test "ditto marks in a column of notes don't hide a storm" {
+  var text = "time,rate_mm_h,note\n"
+  for minute in 0..10_100 {
+    text.add(row(minute, if minute < 2 { `120,"` } else { "0," }))
+  }
+
+  expect read(text) fails :not_csv(2)
+}
+
 // A row that follows 9,998 dry ones. It may be out of step, unmeasured or impossible.
 data LateRow { step: Step, hundredths: Hundredths? }
 type Step = Int where 0 <= it <= 9
