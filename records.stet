@@ -105,6 +105,9 @@ fn Reader.end_line(edit self) fails Fault {
     @parsed == old @parsed + old @partial_line and @partial_line.size == 0
   }
 
+  // No line is left open, so none can become part of the one before it.
+  claim if succeeds { not @rows.is_mid_row() }
+
   // Each row adds the minute that it holds, or fails with its own fault.
   claim earlier.is_prefix_of(@series.minutes)
   claim if csv.LineReader.add_line returned :row {
