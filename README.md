@@ -46,9 +46,10 @@ The folder has one file for each site, called NAME.csv. Other columns are ignore
     2025-01-01T00:01:00Z,12.4
     2025-01-01T00:02:00Z,
 
-There's one row for each minute, in order, dry minutes included. A rate is from 0 to 2,500 mm/h. A
-minute with no row or no rate wasn't measured, and isn't counted. A site needs at least 10,000
-measured minutes, but give it whole years, since the answers are about an average year.
+There's one row for each minute, in order, dry minutes included. Each row is one line, so a quote
+has to close on the line where it opens. A rate is from 0 to 2,500 mm/h. A minute with no row or no
+rate wasn't measured, and isn't counted. A site needs at least 10,000 measured minutes, but give it
+whole years, since the answers are about an average year.
 
 ## How the answers are worked out
 The fade comes from ITU-R P.530-17 and P.838-3, and covers rain alone. The ITU vouches for the
@@ -100,9 +101,10 @@ They say nothing of how long a call takes, or of the text that an answer or an e
   and every row was good.
 - Each row gives one minute, with that row's time, and its rate rounded up to a whole mm/h. A row
   with no rate isn't counted, and no minute is counted twice.
-- A row is refused exactly when it isn't CSV, lacks a column, has a bad time or rate, or isn't a
-  whole number of minutes after the one before. A file of good rows is refused exactly when most of
-  its measured minutes are more than a minute apart, or it has fewer than 10,000 of them.
+- A row is refused exactly when it isn't one line of CSV, lacks a column, has a bad time or rate, or
+  isn't a whole number of minutes after the one before.
+- A file of good rows is refused exactly when most of its measured minutes are more than a minute
+  apart, or it has fewer than 10,000 of them.
 - A site's band is the one that holds the 0.01% rate of its measured minutes.
 
 These proofs show that each chunk of the file is passed on whole, a line at a time, to Stet's CSV

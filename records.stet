@@ -70,10 +70,6 @@ pub fn Reader.finish(edit self) -> Climate fails Fault {
   // The last line is read too, and the climate is that of all the minutes.
   claim if succeeds { @parsed == old @parsed + old @partial_line }
   claim if succeeds { Reader.end_line never failed }
-  claim if succeeds {
-    csv.LineReader.end called and csv.LineReader.end never returned :invalid(_)
-  }
-
   claim (old @series.minutes).is_prefix_of(@series.minutes)
   claim if succeeds {
     series.is_usable(@series.minutes)
@@ -86,12 +82,10 @@ pub fn Reader.finish(edit self) -> Climate fails Fault {
       :not_every_minute => series.is_mostly_gaps(@series.minutes)
       :too_few_minutes => series.rates_of(@series.minutes).size < 10_000
       else => Reader.end_line failed fault
-        or (csv.LineReader.end returned :invalid(_) and fault == :not_csv(@rows.error_line()))
     }
   }
 
   if not @partial_line.is_empty() { @end_line() }
-  if @rows.end() is :invalid(_) { fail :not_csv(@rows.error_line()) }
   if @series.is_too_coarse() { fail :not_every_minute }
   @series.climate() else fail :too_few_minutes
 }
@@ -110,7 +104,9 @@ fn Reader.end_line(edit self) fails Fault {
 
   // Each row adds the minute that it holds, or fails with its own fault.
   claim earlier.is_prefix_of(@series.minutes)
-  claim if csv.LineReader.add_line returned :row {
+  claim if @rows.is_mid_row() {
+    fails fault and fault == :not_csv(@rows.line)
+  } else if csv.LineReader.add_line returned :row {
     match fault_in(@rows, earlier) {
       some(fault) => fails fault
       none => succeeds
@@ -123,7 +119,12 @@ fn Reader.end_line(edit self) fails Fault {
     fails fault and fault == :not_csv(@rows.error_line())
   }
 
-  match @rows.add_line(@partial_line) {
+  outcome = @rows.add_line(@partial_line)
+
+  // CSV lets a quoted cell go on over several lines, but a stray quote would then hide every row up
+  // to the next one.
+  if @rows.is_mid_row() { fail :not_csv(@rows.line) }
+  match outcome {
     :row => @series.add(read_minute(@rows, @series))
     :need_input => {}
     :invalid(_) => fail :not_csv(@rows.error_line())

@@ -116,6 +116,14 @@ test "ditto marks in a column of notes don't hide a storm" {
   expect read(text) fails :not_csv(2)
 }
 
+test "a quote has to close on its own line, in any row" {
+  rows = file_of([]).replace("\n", `,"a, ""b"""` + "\n")
+  expect read(rows) succeeds
+  expect read("time,rate_mm_h,\"a\nb\"\n") fails :not_csv(1)
+  expect read(rows + "\n" + row(10_000, "0,\"a\nb\"")) fails :not_csv(10_003)
+  expect read(rows + row(10_000, `0,"a`).trim()) fails :not_csv(10_002)
+}
+
 // A row that follows 9,998 dry ones. It may be out of step, unmeasured or impossible.
 data LateRow { step: Step, hundredths: Hundredths? }
 type Step = Int where 0 <= it <= 9
