@@ -106,6 +106,17 @@ test "the columns are found by name" {
   expect has_band_top(read(text), 45.0)
 }
 
+test "other columns may share a name" {
+  text = file_of(["99", "42"]).replace(",", ",flag,").replace("\n", ",flag\n")
+  expect has_band_top(read(text), 45.0)
+}
+
+test "other columns needn't be UTF-8" {
+  // This is how Windows-1252 writes a degree sign.
+  ending = concat([",", [u8(0xb0)], "C\n"])
+  expect has_band_top(read(file_of(["99", "42"]).bytes.replace("\n", ending)), 45.0)
+}
+
 // To CSV, the two marks are the ends of one cell, and the storm's second minute is its text.
 test "ditto marks in a column of notes don't hide a storm" {
   var text = "time,rate_mm_h,note\n"
