@@ -117,6 +117,33 @@ test "other columns needn't be UTF-8" {
   expect has_band_top(read(file_of(["99", "42"]).bytes.replace("\n", ending)), 45.0)
 }
 
+// Writes any bytes as a cell on one line.
+fn quoted(bytes: [u8]) -> List<u8> {
+  concat([`"`, bytes.replace("\n", " ").replace(`"`, `""`), `"`])
+}
+
+test "other columns make no difference, whatever they're called or hold" (
+  before: (List<u8>, List<u8>),
+  after: (List<u8>, List<u8>),
+) {
+  var bytes = List<u8>()
+  for index, line in file_of(["99", "42"]).lines() {
+    (first, last) = match index {
+      0 => (quoted(concat(["x", before.0])), quoted(concat(["x", after.0])))
+      1..=2 => (quoted(before.1), quoted(after.1))
+      else => ([], [])
+    }
+
+    bytes.append(concat([first, ",", line, ",", last, "\n"]))
+  }
+
+  expect has_band_top(read(bytes), 45.0)
+}
+
+test "a file with two columns of times or of rates is refused" {
+  expect read("time,rate_mm_h,{each("time", "rate_mm_h")}\n" + row(0, "1,2")) fails _
+}
+
 // To CSV, the two marks are the ends of one cell, and the storm's second minute is its text.
 test "ditto marks in a column of notes don't hide a storm" {
   var text = "time,rate_mm_h,note\n"
