@@ -39,7 +39,8 @@ The demo prints one link's answers for each site in a folder. To try it on made-
     tmp/demo tmp/records
 
 ## The records
-The folder has one file for each site, called NAME.csv. Other columns are ignored.
+The folder has one file for each site, called NAME.csv. It has one column called `time` and one
+called `rate_mm_h`. Other columns are ignored.
 
     time,rate_mm_h
     2025-01-01T00:00:00Z,0
@@ -101,15 +102,16 @@ They say nothing of how long a call takes, or of the text that an answer or an e
   and every row was good.
 - Each row gives one minute, with that row's time, and its rate rounded up to a whole mm/h. A row
   with no rate isn't counted, and no minute is counted twice.
-- A row is refused exactly when it isn't one line of CSV, lacks a column, has a bad time or rate, or
-  isn't a whole number of minutes after the one before.
+- A row is refused exactly when it isn't one line of CSV, doesn't have one good time and one good or
+  blank rate, or isn't a whole number of minutes after the one before.
 - A file of good rows is refused exactly when most of its measured minutes are more than a minute
   apart, or it has fewer than 10,000 of them.
 - A site's band is the one that holds the 0.01% rate of its measured minutes.
 
-These proofs show that each chunk of the file is passed on whole, a line at a time, to Stet's CSV
-library, and they take up again at the rows that it returns. That those are the file's rows, and
-that nothing is fed in between the chunks, is only tested.
+These proofs show that each chunk of the file is passed on whole, a line at a time and decoded as
+UTF-8, to Stet's CSV library, and they take up again at the rows that it returns. That those are the
+file's rows, that other columns make no difference, and that nothing is fed in between the chunks,
+is only tested.
 
 The compiler also checks that a caller can't read, print or compare what's inside a `Site`, that
 `load_site` only reads, and that `site_names` only lists the folder. A public function that's added

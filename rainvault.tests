@@ -59,7 +59,7 @@ test "an error about a whole file is the same whatever the rates are" {
 
   put("quay.csv", "time,rain\n" + samples.row(0, rate))
   expect "{load_error("quay")}"
-    == "{invalid}: the first line has to name the columns time and rate_mm_h"
+    == "{invalid}: the first line has to name the columns time and rate_mm_h, once each"
 
   put("quay.csv", file_of([rate], 1) + samples.row(5, rate))
   expect "{load_error("quay")}" == "{invalid}: most rates are more than a minute apart"

@@ -19,7 +19,8 @@ Fault is Shown {
   fn text(self) -> Text {
     match self {
       :not_csv(line) => "line {line} isn't a CSV row with one cell for each column"
-      :missing_column => "the first line has to name the columns {time_column} and {rate_column}"
+      :missing_column =>
+        "the first line has to name the columns {time_column} and {rate_column}, once each"
       :bad_time(line) => "the time on line {line} isn't an RFC 3339 timestamp"
       :out_of_step(line) => "the time on line {line} isn't one or more whole minutes after the last"
       :bad_rate(line) => "the rain rate on line {line} isn't a possible number of mm/h"
@@ -44,7 +45,9 @@ pub unique type Reader {
 pub fn Reader.new() -> Reader {
   claim result.series.minutes.size == 0, result.parsed.size == 0, result.partial_line.size == 0
 
-  Reader { rows: csv.named_line_reader(','), series: Series.new() }
+  // Other columns may share a name. `only_cell` refuses that for the two that are read.
+  options = csv.Options { header_rules: csv.HeaderRules { duplicate_names: :first } }
+  Reader { rows: csv.named_line_reader_with(options), series: Series.new() }
 }
 
 pub fn Reader.add(edit self, chunk: [u8]) fails Fault {
@@ -94,7 +97,7 @@ fn Reader.end_line(edit self) fails Fault {
   spec earlier = old @series.minutes
 
   claim csv.LineReader.add_line.calls.size == 1
-  claim before csv.LineReader.add_line(_, line) { line == old @partial_line }
+  claim before csv.LineReader.add_line(_, line) { line == (old @partial_line).utf8_lossy().bytes }
   claim if succeeds {
     @parsed == old @parsed + old @partial_line and @partial_line.size == 0
   }
@@ -119,7 +122,8 @@ fn Reader.end_line(edit self) fails Fault {
     fails fault and fault == :not_csv(@rows.error_line())
   }
 
-  outcome = @rows.add_line(@partial_line)
+  // Other columns needn't be UTF-8. A time or a rate that isn't is still a bad one.
+  outcome = @rows.add_line(@partial_line.utf8_lossy())
 
   // CSV lets a quoted cell go on over several lines, but a stray quote would then hide every row up
   // to the next one.
@@ -143,15 +147,20 @@ fn read_minute(rows: csv.LineReader, earlier: Series) -> Minute fails Fault {
   }
 
   line = rows.line
-  time_cell = rows.get(time_column) else fail :missing_column
+  time_cell = only_cell(rows, time_column) else fail :missing_column
   start = time.parse(time_cell.trim()) else fail :bad_time(line)
   if not earlier.is_in_step(start) { fail :out_of_step(line) }
 
-  rate_cell = (rows.get(rate_column) else fail :missing_column).trim()
+  rate_cell = (only_cell(rows, rate_column) else fail :missing_column).trim()
   if rate_cell.is_empty() { return Minute { time: start, rate: none } }
   rate_mm_h = rate_cell.to_float() else fail :bad_rate(line)
   rate = round_up(rate_mm_h) else fail :bad_rate(line)
   Minute { time: start, rate }
+}
+
+// Returns none if several columns have this name, since any of them could be the one that's meant.
+fn only_cell(rows: csv.LineReader, column: Str) -> Str? {
+  if rows.names.count(name => name == column) == 1 { rows.get(column) } else { none }
 }
 
 fn round_up(rate_mm_h: F64) -> Rate? {
@@ -169,9 +178,11 @@ spec fn is_possible_rate(cell: Str) -> Bool {
 // Why the current row is refused, if it is. All that this asks of a rate is whether it's a possible
 // one.
 spec fn fault_in(rows: csv.LineReader, earlier: [Minute]) -> Fault? {
+  if rows.names.count(name => name == "time") != 1 { return :missing_column }
   time_cell = rows.get("time") else return :missing_column
   start = time.parse(time_cell.trim()) else return :bad_time(rows.line)
   if not series.can_follow(earlier, start) { return :out_of_step(rows.line) }
+  if rows.names.count(name => name == "rate_mm_h") != 1 { return :missing_column }
   rate_cell = rows.get("rate_mm_h") else return :missing_column
   if rate_cell.trim().is_empty() or is_possible_rate(rate_cell.trim()) {
     none

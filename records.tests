@@ -141,7 +141,13 @@ test "other columns make no difference, whatever they're called or hold" (
 }
 
 test "a file with two columns of times or of rates is refused" {
-  expect read("time,rate_mm_h,{each("time", "rate_mm_h")}\n" + row(0, "1,2")) fails _
+  expect read("time,rate_mm_h,{each("time", "rate_mm_h")}\n" + row(0, "1,2")) fails :missing_column
+}
+
+test "a byte that isn't UTF-8 is never dropped from a time or a rate" {
+  bad = [u8(each(0x80, 0xb0, 0xe2, 0xff))]
+  expect read(concat([header, bad, row(0, "1")])) fails :bad_time(2)
+  expect read(concat([header, samples.time_of(0), ",", each("", "1"), bad])) fails :bad_rate(2)
 }
 
 // To CSV, the two marks are the ends of one cell, and the storm's second minute is its text.
