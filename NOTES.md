@@ -9,6 +9,12 @@
    by up to 10% or 20% in heavy rain, and a larger share in light. The band can still be worked out.
    Does the license allow that much? If not, or if it allows more, change the list in bands.stet
    before any answers go out, since answers from two lists together give a narrower band.
+
+   **With a tipping-bucket gauge, the band gives the raw percentile away, against the spec.** A
+   0.2 mm bucket's one-minute rates are multiples of 12 mm/h, and no band below 152 mm/h holds two
+   of them. So one margin tells a caller who knows the gauge exactly which it was. Hiding that takes
+   bands of at least 24 mm/h, which could double the margin of a 25 mm/h site. Are any of the
+   licensed records of this kind?
 2. **The spec names no propagation method, band or file format.** The package uses ITU-R P.530-17
    and P.838-3, from 1 to 100 GHz and from 99% to 99.999%, and CSV files as README.md describes.
    The formulas and the reference values in the tests were written without the ITU's texts at hand.
@@ -17,15 +23,25 @@
    gives the larger margin at most targets, by up to about 4.4%. From about 99.94% to 99.99% it gives
    the smaller one, by up to 0.3%.
 4. **How long a record is enough?** The package asks only for the 10,000 measured minutes that 0.01%
-   of the time needs. It doesn't check that they cover whole years, and a dry season's records would
-   give too small a margin. Nor can it tell five-minute averages from one-minute rates if the file
-   has a row for every minute, with the rates repeated.
+   of the time needs, and a caller can't see how many there were. One dry week gives 3.5 dB on a
+   link for which the whole year gives 37.5 dB. Asking for a year's minutes would stop that, but
+   would refuse short campaigns.
+5. **Should the package guess at records that break README.md's rules but look valid?** It doesn't.
+   On that same link, five-minute averages that are repeated for every minute give 17 dB, a file
+   that's 82% five-minute rows gives 34 dB, one without its dry minutes gives 79.5 dB, and 99 minutes
+   of the missing-data code 999.9 give 277.5 dB. A guess could refuse good records, so the better
+   cure is to know how the supplier writes these things.
+6. **Should a path over 60 km be refused?** The spec doesn't limit the length, so it's answered. But
+   the method's fade stops growing at about 50 km, and then falls. At 18 GHz, horizontal, for
+   99.999% at a 20 mm/h site, 60 km needs 62.5 dB and 100 km only 57 dB. The package could refuse
+   such a path, or answer for the worst length up to the one that's given.
 
 ## Rules that must always hold
 1. A margin is a whole number of half-decibel steps, and is never below the exact margin.
 2. A larger margin never gets a lower availability.
 3. A link whose length isn't positive, or whose frequency is outside the band, is refused.
 4. No answer or error holds a raw rain rate or percentile, and no series of questions reveals one.
+   Question 1 has a case where this isn't met.
 5. No record can be read through the package, and the package never changes the records.
 6. Hiding the rain rate never makes a link look more reliable than the method says it is.
 
@@ -37,5 +53,4 @@
 - A file is refused if most of the steps from one measured minute to the next are longer than a
   minute. Exactly half is accepted, and rows with no rate make no difference.
 - Hidden files and subfolders aren't sites.
-- A path over 60 km is answered, by the same formula.
 - A negative margin gives `:below_99`, and isn't refused.

@@ -54,8 +54,9 @@ whole years, since the answers are about an average year.
 
 ## How the answers are worked out
 The fade comes from ITU-R P.530-17 and P.838-3, and covers rain alone. The ITU vouches for the
-method on paths of up to 60 km. All that it needs of a site is the rain rate that's exceeded 0.01% of
-the time.
+method on paths of up to 60 km. A longer path is answered by the same formula, which can give it a
+smaller margin than a shorter one. All that the method needs of a site is the rain rate that's
+exceeded 0.01% of the time.
 
 Half-decibel steps alone wouldn't hide that rate, since a caller could search for the length at
 which the margin goes up a step. So the package keeps only the rate's **band**, which is 5 mm/h or
@@ -65,7 +66,7 @@ That's the *exact margin*, which is then rounded up. It has two consequences:
 - A margin can be higher than the site's own rate calls for, by up to 10% or 20% where the rain is
   heavy, and by a larger share where it's light.
 - A determined caller can work out the band, though nothing finer. If a gauge's own steps are wider
-  than a band, the band is enough to tell which step it was.
+  than a band, as a tipping bucket's usually are, the band is enough to tell the exact rate.
 
 The package can't guard the files themselves. A program that can grant the folder can also open it,
 so limit who can run programs where the records are.
