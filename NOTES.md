@@ -13,8 +13,8 @@
    **With a tipping-bucket gauge, the band gives the raw percentile away, against the spec.** A
    0.2 mm bucket's one-minute rates are multiples of 12 mm/h, and no band below 152 mm/h holds two
    of them. So one margin tells a caller who knows the gauge exactly which it was. Hiding that takes
-   bands of at least 24 mm/h, which could double the margin of a 25 mm/h site. Are any of the
-   licensed records of this kind?
+   bands of at least 24 mm/h, which could nearly double the margin of a 25 mm/h site. Are any of
+   the licensed records of this kind?
 2. **The spec names no propagation method, band or file format.** The package uses ITU-R P.530-17
    and P.838-3, from 1 to 100 GHz and from 99% to 99.999%, and CSV files as README.md describes.
    The formulas and the reference values in the tests were written without the ITU's texts at hand.
