@@ -113,6 +113,15 @@ test "a bad question is refused with its reason" {
   expect site.margin(link_of(F64.max_value()), 99.99) fails :fade_too_large
 }
 
+test "a path over 60 km is refused" {
+  site = site_with(["20", "20"])
+  expect site.margin(link_of(60.0, 18.0), 99.999).decibels() == 62.5
+
+  too_long = link_of(each(60.001, 100.0, 8000.0), 18.0)
+  expect site.margin(too_long, 99.999) fails :bad_length
+  expect site.availability(too_long, 25.0) fails :bad_length
+}
+
 test "every link from the shortest to far past the Moon has a margin" {
   site = site_with(each(["0", "0"], ["2500", "2500"]))
   for length_km in [5e-324, 1e-9, 1.0, 60.0, 1e3, 1e10] {
