@@ -39,6 +39,7 @@ pub type Site {
 // Returns the fade margin that the link needs to be available `target` percent of the time.
 pub fn Site.margin(self, path: Link, target: Percent) -> Margin fails Refusal uses nothing {
   claim never panics
+  claim if not is_supported_length(path) { fails :bad_length }
   claim if not is_supported(path) or target < 99 or target > 99.999 {
     fails
   } else {
@@ -61,6 +62,7 @@ pub fn Site.margin(self, path: Link, target: Percent) -> Margin fails Refusal us
 pub fn Site.availability(self, path: Link, margin_db: F64) -> Availability fails Refusal
     uses nothing {
   claim never panics except ["deep recursion"]
+  claim if not is_supported_length(path) { fails :bad_length }
   claim succeeds == (is_supported(path) and not margin_db.is_nan())
   claim if succeeds and result is :at_least(percent) {
     @exact_margin_db(path, percent) <= margin_db
@@ -136,8 +138,10 @@ fn Site.exact_margin_db(self, path: Link, target: Covered) -> F64 {
 }
 
 pub spec fn is_supported(path: Link) -> Bool {
-  path.length_km > 0.0 and path.length_km.is_finite() and 1.0 <= path.frequency_ghz <= 100.0
+  is_supported_length(path) and 1.0 <= path.frequency_ghz <= 100.0
 }
+
+spec fn is_supported_length(path: Link) -> Bool { 0.0 < path.length_km <= 60.0 }
 
 pub data LoadError { site: Text, problem: LoadProblem }
 pub type LoadProblem = unknown_site | unreadable(system.FsError) | invalid(Fault)

@@ -122,6 +122,23 @@ test "a path over 60 km is refused" {
   expect site.availability(too_long, 25.0) fails :bad_length
 }
 
+// The method itself dips a little before 60 km, most of all in light rain.
+test "no path gets a much smaller margin than a shorter one" {
+  rate = each("5", "20", "45", "150", "2500")
+  site = site_with([rate, rate])
+  for polarization in Polarization.all {
+    for frequency_ghz in [1.0, 3.0, 8.0, 11.0, 15.0, 18.0, 23.0, 38.0, 100.0] {
+      var most_db = 0.0
+      for length_km in 1..=300 {
+        path = Link { length_km: F64(length_km), frequency_ghz, polarization }
+        margin_db = site.margin(path, 99.999).decibels() catch :bad_length { continue }
+        expect margin_db >= most_db - 1.5
+        most_db = max(most_db, margin_db)
+      }
+    }
+  }
+}
+
 test "every link from the shortest to far past the Moon has a margin" {
   site = site_with(each(["0", "0"], ["2500", "2500"]))
   for length_km in [5e-324, 1e-9, 1.0, 60.0, 1e3, 1e10] {
