@@ -31,15 +31,12 @@
    that's 82% five-minute rows gives 34 dB, one without its dry minutes gives 79.5 dB, and 99 minutes
    of the missing-data code 999.9 give 277.5 dB. A guess could refuse good records, so the better
    cure is to know how the supplier writes these things.
-6. **Should a path over 60 km be refused?** The spec doesn't limit the length, so it's answered. But
-   the method's fade stops growing at about 50 km, and then falls. At 18 GHz, horizontal, for
-   99.999% at a 20 mm/h site, 60 km needs 62.5 dB and 100 km only 57 dB. The package could refuse
-   such a path, or answer for the worst length up to the one that's given.
 
 ## Rules that must always hold
 1. A margin is a whole number of half-decibel steps, and is never below the exact margin.
 2. A larger margin never gets a lower availability.
-3. A link whose length isn't positive, or whose frequency is outside the band, is refused.
+3. A link whose length isn't positive or is over 60 km, or whose frequency is outside the band, is
+   refused.
 4. No answer or error holds a raw rain rate or percentile, and no series of questions reveals one.
    Question 1 has a case where this isn't met.
 5. No record can be read through the package, and the package never changes the records.

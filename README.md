@@ -28,8 +28,8 @@ fn main() {
 | `site.margin(link, target)` | Returns the `Margin` for a target from 99% to 99.999%, which has up to four decimal places. Read it with `decibels()` or `half_decibel_steps`. |
 | `site.availability(link, margin_db)` | Returns `:at_least(percent)`, up to 99.999%, or `:below_99`. Only the margin's whole half-decibel steps count. `reaches(target)` compares it with a target. |
 
-A link has a positive length, a frequency from 1 to 100 GHz, and a polarization that's
-`:horizontal`, `:vertical` or `:circular`. A bad question fails with a `Refusal`.
+A link has a positive length of at most 60 km, a frequency from 1 to 100 GHz, and a polarization
+that's `:horizontal`, `:vertical` or `:circular`. A bad question fails with a `Refusal`.
 
 The demo prints one link's answers for each site in a folder. To try it on made-up records:
 
@@ -54,9 +54,9 @@ whole years, since the answers are about an average year.
 
 ## How the answers are worked out
 The fade comes from ITU-R P.530-17 and P.838-3, and covers rain alone. The ITU vouches for the
-method on paths of up to 60 km. A longer path is answered by the same formula, which can give it a
-smaller margin than a shorter one. All that the method needs of a site is the rain rate that's
-exceeded 0.01% of the time.
+method on paths of up to 60 km, so a longer one is refused. Even within that, the method can give a
+long path a slightly smaller margin than a shorter one. All that it needs of a site is the rain rate
+that's exceeded 0.01% of the time.
 
 Half-decibel steps alone wouldn't hide that rate, since a caller could search for the length at
 which the margin goes up a step. So the package keeps only the rate's **band**, which is 5 mm/h or
@@ -79,9 +79,9 @@ so limit who can run programs where the records are.
 - An availability agrees with `site.margin`. The margin that was given is enough for it, and isn't
   enough for 0.0001% more, unless the answer is already 99.999%. The answer is `:below_99` only if
   the margin isn't enough for 99%.
-- A length that isn't positive, or a frequency outside the band, is refused. The only other
-  questions that are refused have an infinite length, a target out of range, a margin that isn't a
-  number, or an exact margin that isn't from 0 to 10^12 dB.
+- A length that isn't positive, or is over 60 km, is refused as a bad length. A frequency outside
+  the band is refused too. The only other questions that are refused have a target out of range, a
+  margin that isn't a number, or an exact margin that isn't from 0 to 10^12 dB.
 
 These proofs stop at the exact margin. They show that it's worked out from the top of the site's
 band, and not that the formulas are right.
@@ -124,6 +124,8 @@ later needs claims of its own.
   check.
 - That the answer for a band is never more hopeful than the method's answer for the site's own rate,
   and that both ends of every band get the plain version's answers for its top.
+- That every link of up to 60 km has a margin, and that none gets over 1.5 dB less than a shorter
+  one.
 - That the margin for a target gives at least that target back, and that only a margin's whole steps
   count.
 - Reading whole files, against a plain reading of generated ones, and up to twenty years of minutes.

@@ -9,6 +9,10 @@ pub table Polarization | cos_twice_tilt: F64 {
 // A link as the caller describes it, which nothing has checked yet.
 pub data Link { length_km: F64, frequency_ghz: F64, polarization: Polarization }
 
+// The ITU vouches for P.530's rain method up to this length. Beyond it, a longer path can get a
+// much smaller fade.
+pub const max_length_km = 60.0
+
 // P.838 starts at 1 GHz, and P.530's rain method ends at 100 GHz.
 pub const min_frequency_ghz = 1.0
 pub const max_frequency_ghz = 100.0
@@ -24,7 +28,7 @@ pub type Refusal =
 Refusal is Shown {
   fn text(self) -> Text {
     match self {
-      :bad_length => "a link's length has to be a finite number above 0 km"
+      :bad_length => "a link's length has to be above 0 km and at most {max_length_km} km"
       :unsupported_frequency =>
         "the frequency has to be from {min_frequency_ghz} to {max_frequency_ghz} GHz"
       :unsupported_target => "the target availability has to be from 99% to 99.999%"
@@ -37,7 +41,7 @@ Refusal is Shown {
 // Returns why the package can't answer for this link, or none if it can.
 pub fn Link.refusal(self) -> Refusal? {
   // These say what's allowed, and not what's refused, so that NaN fails them.
-  if not (@length_km > 0.0 and @length_km.is_finite()) { return :bad_length }
+  if not (0.0 < @length_km <= max_length_km) { return :bad_length }
   if not (min_frequency_ghz <= @frequency_ghz <= max_frequency_ghz) {
     return :unsupported_frequency
   }

@@ -110,7 +110,7 @@ test "a bad question is refused with its reason" {
   expect site.availability(link_of(10.0, 101.0), 30.0) fails :unsupported_frequency
   expect site.margin(link_of(10.0), each(0.9999, 98.9999, 99.9991, 100)) fails :unsupported_target
   expect site.availability(link_of(10.0), 0.0 / 0.0) fails :bad_margin
-  expect site.margin(link_of(F64.max_value()), 99.99) fails :fade_too_large
+  expect site.margin(link_of(F64.max_value()), 99.99) fails :bad_length
 }
 
 test "a path over 60 km is refused" {
@@ -139,9 +139,9 @@ test "no path gets a much smaller margin than a shorter one" {
   }
 }
 
-test "every link from the shortest to far past the Moon has a margin" {
+test "every link from the shortest to the longest has a margin" {
   site = site_with(each(["0", "0"], ["2500", "2500"]))
-  for length_km in [5e-324, 1e-9, 1.0, 60.0, 1e3, 1e10] {
+  for length_km in [5e-324, 1e-9, 1.0, 60.0] {
     for frequency_ghz in 1..=100 {
       expect site.margin(link_of(length_km, F64(frequency_ghz)), 99.999) succeeds
     }
@@ -153,7 +153,7 @@ test "no answer is more hopeful than the site's own rate allows" {
   site = site_with(["200", "{rate_mm_h}"])
   targets: List<Covered> = [99, 99.9, 99.99, 99.995, 99.999]
   polarization = each(Polarization.all)
-  for length_km in [0.05, 3.0, 17.0, 45.0, 60.0, 120.0] {
+  for length_km in [0.05, 3.0, 17.0, 45.0, 60.0] {
     for frequency_ghz in [1.0, 2.0, 4.0, 6.0, 11.0, 23.0, 80.0] {
       path = Link { length_km, frequency_ghz, polarization }
       true_curve = FadeCurve.at_rate(path, rate_mm_h)
