@@ -1,7 +1,7 @@
 import system { FakeDisk }
 import ./fade { FadeCurve }
 import ./method
-import ./samples { file_of }
+import ./samples { file_of, year_of }
 
 with Fs, Disk, FileInfo, FileControl = FakeDisk.new()
 
@@ -22,7 +22,7 @@ test "each visible CSV file is a site" {
 }
 
 test "a site is loaded by its name, whatever the other files hold" {
-  put("São Paulo.csv", file_of(["99", "42"]))
+  put("São Paulo.csv", year_of(["99", "42"]))
   put("broken.csv", "?")
   expect load("São Paulo").name == "São Paulo"
 }
@@ -65,13 +65,15 @@ test "an error about a whole file is the same whatever the rates are" {
   expect "{load_error("quay")}" == "{invalid}: most rates are more than a minute apart"
 }
 
-test "a read that fails partway never gives a site from part of its records" {
+test "a read that fails partway never gives a site or a verdict from part of its records" {
   put("quay.csv", file_of([], 12_000) + "the last line is bad")
-  simulate(() => { expect load("quay") fails _ })
+  simulate(() => {
+    expect load_error("quay").problem is :unreadable(_) | :invalid(:not_csv(12_002))
+  })
 }
 
-fn site_with(wet: [Str], minutes: Int = 10_000) -> Site {
-  put("quay.csv", file_of(wet, minutes))
+fn site_with(wet: [Str]) -> Site {
+  put("quay.csv", year_of(wet))
   load("quay")
 }
 

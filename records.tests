@@ -2,11 +2,29 @@ import ./fade { FadeCurve }
 import ./link { Link }
 import ./samples { file_of, header, row }
 
-fn read(bytes: [u8], chunk_size: Int = 4096) -> Climate {
+// 350,000 minutes from all through 2024, of which 35 are the heaviest rain and one is light. After
+// these, the reference rate is the second highest of the next 10,000 minutes.
+const year_before: Series = {
+  var earlier = Series.new()
+  for index in 0..350_000 {
+    // The first 1,000 minutes of nearly every day.
+    day = index / 1_000 * 366 / 350 - 366
+    time = samples.moment_of(day * samples.minutes_per_day + index % 1_000)
+    earlier.add(Minute { time, rate: if index < 35 { 2500 } else if index == 35 { 1 } else { 0 } })
+  }
+
+  earlier
+}
+
+// Reads a file as if `earlier` had come before its rows, which saves parsing a year in every test.
+fn read(bytes: [u8], chunk_size: Int = 4096, earlier: Series = year_before) -> Climate {
   var reader = Reader.new()
+  reader.series = earlier
   for chunk in bytes.chunks(chunk_size) { reader.add(chunk) }
   reader.finish()
 }
+
+fn read_alone(bytes: [u8]) -> Climate { read(bytes, earlier: Series.new()) }
 
 // A climate is sealed from these tests too, so they recognize its band by a link's fade.
 fn has_band_top(climate: Climate, top: F64) -> Bool {
@@ -34,12 +52,15 @@ test "the last line needs no ending" {
 }
 
 test "minutes that weren't measured don't count as dry" {
-  expect read(file_of(["99", "42", ""])) fails :too_few_minutes
-  expect read(file_of(["99", "42"], 9_998) + row(50_000, "0")) fails :too_few_minutes
+  expect read_alone(file_of(["99", "42", ""])) fails :too_few_minutes
+  expect has_band_top(read(file_of(["99", "42", ""])), 102.0)
+  expect has_band_top(read(file_of(["99", "42"], 9_998) + row(50_000, "0")), 102.0)
   expect has_band_top(read(file_of(["99", "42"], 9_999) + row(50_000, "0")), 45.0)
 }
 
-test "an empty file has too few minutes" { expect read(each("", header)) fails :too_few_minutes }
+test "an empty file has too few minutes" {
+  expect read_alone(each("", header)) fails :too_few_minutes
+}
 
 test "an impossible rate is refused by its line" {
   rate = each("-0.1", "-9999", "9999", "2500.1", "1e300", "NaN", "inf", "12 mm")
@@ -54,7 +75,7 @@ test "a repeated, earlier or partial minute is refused" {
 test "five-minute records are refused" {
   var text = Text(header)
   for step in 0..10_000 { text.add(row(5 * step, "0")) }
-  expect read(text) fails :not_every_minute
+  expect read_alone(text) fails :not_every_minute
 }
 
 test "five-minute records are refused when the minutes between them have blank rows" {
@@ -63,33 +84,36 @@ test "five-minute records are refused when the minutes between them have blank r
     text.add(row(minute, if minute % 5 == 0 { "0" } else { "" }))
   }
 
-  expect read(text) fails :not_every_minute
+  expect read_alone(text) fails :not_every_minute
 }
 
 test "an outage's blank rows don't make five-minute records acceptable" {
   var text = Text(header)
   for step in 0..10_000 { text.add(row(5 * step, "0")) }
   for minute in 50_000..61_000 { text.add(row(minute, "")) }
-  expect read(text) fails :not_every_minute
+  expect read_alone(text) fails :not_every_minute
 }
 
 test "hourly blank rows don't make one-minute records unacceptable" {
   var text = file_of(["99", "42"])
-  for hour in 0..11_000 { text.add(row(10_000 + 60 * hour, "")) }
+  for hour in 0..400_000 { text.add(row(10_000 + 60 * hour, "")) }
   expect has_band_top(read(text), 45.0)
 }
 
-// A dry file that has this many steps of one minute, and this many of two.
+// A file that has this many steps of one minute, and this many of two.
 fn file_with_steps(one_minute: Int, longer: Int) -> Text {
-  var text = file_of([], one_minute + 1)
+  var text = file_of(["1"], one_minute + 1)
   for step in 1..=longer { text.add(row(one_minute + 2 * step, "0")) }
   text
 }
 
 test "a file is refused as soon as most of its steps are longer than a minute" {
-  expect read(file_with_steps(5_000, each(4_999, 5_000))) succeeds
-  expect read(file_with_steps(5_000, each(5_001, 10_000))) fails :not_every_minute
-  expect read(file_with_steps(200, 10_000)) fails :not_every_minute
+  for longer in [399_999, 400_000] { expect read_alone(file_with_steps(400_000, longer)) succeeds }
+  for longer in [400_001, 800_000] {
+    expect read_alone(file_with_steps(400_000, longer)) fails :not_every_minute
+  }
+
+  expect read_alone(file_with_steps(200, 10_000)) fails :not_every_minute
 }
 
 test "a row with no rate still has to be in step" {
@@ -168,7 +192,8 @@ test "a quote has to close on its own line, in any row" {
   expect read(rows + row(10_000, `0,"a`).trim()) fails :not_csv(10_002)
 }
 
-// A row that follows 9,998 dry ones. It may be out of step, unmeasured or impossible.
+// A row that follows the year before and 9,998 dry rows. It may be out of step, unmeasured or
+// impossible.
 data LateRow { step: Step, hundredths: Hundredths? }
 type Step = Int where 0 <= it <= 9
 type Hundredths = Int where -1 <= it <= 250_001
@@ -176,16 +201,17 @@ type ChunkSize = Int where 1 <= it <= 5_000
 
 // The top of the file's band, by README.md's rules and by sorting.
 fn plain_top(late_rows: [LateRow]) -> Int fails Fault {
-  var measured = List.filled(9_998, 0)
+  // Of the earlier minutes, only the heaviest 37 can matter.
+  var measured = List.filled(35, 250_000) + [100, 0], minutes = 359_998
   for index, late in late_rows {
     if late.step == 0 { fail :out_of_step(10_000 + index) }
     hundredths = late.hundredths else continue
     if not (0 <= hundredths <= 250_000) { fail :bad_rate(10_000 + index) }
     measured.push(hundredths)
+    minutes += 1
   }
 
-  if measured.size < 10_000 { fail :too_few_minutes }
-  reference = measured.sorted().reversed()[measured.size / 10_000]
+  reference = measured.sorted().reversed()[minutes / 10_000]
   bands.band_tops.first_where(top => top * 100 >= reference) else panic("each rate has a band")
 }
 
@@ -214,5 +240,5 @@ test "a file of another shape is refused" {
 }
 
 test "no bytes make the reader panic" (bytes: List<u8>) {
-  expect read(concat([header, row(0, "1"), bytes])) fails _
+  expect read_alone(concat([header, row(0, "1"), bytes])) fails _
 }

@@ -4,16 +4,27 @@ import time
 
 pub const header = "time,rate_mm_h\n"
 
-pub fn time_of(minute: Int) -> Text {
-  time.format(Moment.from_seconds(1_700_000_040 + 60 * minute))
-}
+// Minutes are counted from the start of 2025.
+pub fn moment_of(minute: Int) -> Moment { Moment.from_seconds(1_735_689_600 + 60 * minute) }
+pub fn time_of(minute: Int) -> Text { time.format(moment_of(minute)) }
+
+pub const minutes_per_day = 24 * 60
+pub const minutes_per_year = 365 * minutes_per_day
 
 pub fn row(minute: Int, rate: Str) -> Text { "{time_of(minute)},{rate}\n" }
 
-// Returns a file that starts with these rates, and is dry for the rest of its minutes. In 10,000
-// minutes, the reference rate is the second highest.
+// Returns a file that starts with these rates, and is dry for the rest of its minutes.
 pub fn file_of(wet: [Str], minutes: Int = 10_000) -> Text {
   var text = Text(header)
   for minute in 0..minutes { text.add(row(minute, wet.get(minute) else "0")) }
   text
+}
+
+// Returns a file for all of 2025, whose reference rate is the second highest of `wet`. A year's
+// heaviest 52 minutes are left out, so it adds 51 of those, and one of light rain.
+pub fn year_of(wet: [Str]) -> Text {
+  var rates: List<Str> = ["0.1"]
+  rates.grow_by(51, "2500")
+  rates.extend(wet)
+  file_of(rates, minutes_per_year)
 }

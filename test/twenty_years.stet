@@ -11,7 +11,8 @@ fn margin_with_heavy_minutes(folder: Path, heavy_minutes: Int) -> F64 {
   io.save_with("{folder}/quay.csv", durable: false, fill: write => {
     write("time,rate_mm_h\n")
     for minute in 0..minutes {
-      rate = if minute >= minutes - heavy_minutes { "42.1" } else { "0.0" }
+      usual = if minute % 100 == 0 { "0.5" } else { "0.0" }
+      rate = if minute >= minutes - heavy_minutes { "42.1" } else { usual }
       write("{time.format(Moment.from_seconds(60 * minute))},{rate}\n")
     }
   })
