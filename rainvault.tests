@@ -1,7 +1,7 @@
 import system { FakeDisk }
 import ./fade { FadeCurve }
 import ./method
-import ./samples { file_of, year_of }
+import ./samples { file_of, start_of, stormy_year, year_of }
 
 with Fs, Disk, FileInfo, FileControl = FakeDisk.new()
 
@@ -72,9 +72,45 @@ test "a read that fails partway never gives a site or a verdict from part of its
   })
 }
 
-fn site_with(wet: [Str]) -> Site {
-  put("quay.csv", year_of(wet))
+fn site_from(text: Str) -> Site {
+  put("quay.csv", text)
   load("quay")
+}
+
+fn site_with(wet: [Str]) -> Site { site_from(year_of(wet)) }
+
+fn error_from(text: Str) -> LoadError {
+  put("quay.csv", text)
+  load_error("quay")
+}
+
+const usual_link = Link { length_km: 8.0, frequency_ghz: 18.0, polarization: :vertical }
+
+fn usual_margin_db(text: Str) -> F64 { site_from(text).margin(usual_link, 99.99).decibels() }
+
+fn lacks(month: Str, text: Str) -> Bool {
+  "{error_from(text)}"
+    == "the records for the site quay are invalid: "
+      + "fewer than 28,800 minutes were measured in {month}"
+}
+
+test "part of a year is refused, by the first month that it lacks" {
+  expect usual_margin_db(stormy_year("2", "36")) == 17.0
+  expect lacks("April", stormy_year("2", "36", minutes: start_of(4)))
+  expect lacks("July", stormy_year("2", "36", outage: (start_of(7), start_of(8))))
+  expect lacks("January", stormy_year("2", "36", minutes: 10_080))
+  expect lacks("January", samples.header)
+  expect lacks("April", file_of([], start_of(4)))
+}
+
+test "a month needs 28,800 minutes, which go by UTC and add up over the years" {
+  enough = stormy_year("2", "36", outage: (start_of(2) + 28_800, start_of(3)))
+  expect usual_margin_db(enough) == 17.0
+
+  one_short = stormy_year("2", "36", outage: (start_of(2) + 28_799, start_of(3)))
+  expect lacks("February", one_short)
+  expect usual_margin_db(one_short + "2026-03-01T00:30:00+01:00,0\n") == 17.0
+  expect lacks("February", one_short + "2026-02-28T23:30:00-01:00,0\n")
 }
 
 fn link_of(length_km: F64, frequency_ghz: F64 = 20.0) -> Link {

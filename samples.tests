@@ -28,3 +28,26 @@ pub fn year_of(wet: [Str]) -> Text {
   rates.extend(wet)
   file_of(rates, minutes_per_year)
 }
+
+// The first minute of a month of 2025.
+pub fn start_of(month: time.Month) -> Int {
+  (time.Date { year: 2025, month, day: 1 }.day_of_year() - 1) * minutes_per_day
+}
+
+// Returns a file for 2025 that has light rain in its first minute and a storm in the first hour of
+// July. The minutes from `outage.0` up to `outage.1` have no rate.
+pub fn stormy_year(
+  light: Str,
+  storm: Str,
+  minutes: Int = minutes_per_year,
+  outage: (Int, Int) = (0, 0),
+) -> Text {
+  july = start_of(7)
+  var text = Text(header)
+  for minute in 0..minutes {
+    rate = if minute == 0 { light } else if july <= minute < july + 60 { storm } else { "0" }
+    text.add(row(minute, if outage.0 <= minute < outage.1 { "" } else { rate }))
+  }
+
+  text
+}
