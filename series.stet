@@ -1,6 +1,7 @@
 // Follows a site's minutes as they're read, and keeps only the counts that its checks and its
 // climate need.
 
+import time
 import ./bands { Climate, Rate, Tally }
 
 // One row of a site's records. It has no rate if that minute wasn't measured.
@@ -56,8 +57,21 @@ pub spec fn is_mostly_gaps(minutes: [Minute]) -> Bool {
   times.size > 1 and 2 * gap_count(times) > times.size - 1
 }
 
+// How many minutes were measured in this month of any year, by UTC.
+spec fn measured_in(minutes: [Minute], month: Int) -> Int {
+  minutes.count(minute => minute.rate is not none and time.date(minute.time).month == month)
+}
+
+pub spec fn has_month(minutes: [Minute], month: Int) -> Bool {
+  measured_in(minutes, month) >= 28_800
+}
+
+pub spec fn has_every_month(minutes: [Minute]) -> Bool {
+  every month in 1..=12 { has_month(minutes, month) }
+}
+
 pub spec fn is_usable(minutes: [Minute]) -> Bool {
-  is_in_order(minutes) and not is_mostly_gaps(minutes) and rates_of(minutes).size >= 10_000
+  is_in_order(minutes) and not is_mostly_gaps(minutes) and has_every_month(minutes)
 }
 
 pub fn Series.new() -> Series {
