@@ -22,12 +22,8 @@
 3. **P.530's `log10 (f/10)^0.8` can be read two ways.** The package takes `log10((f/10)^0.8)`, which
    gives the larger margin at most targets, by up to about 4.4%. From about 99.94% to 99.99% it gives
    the smaller one, by up to 0.3%.
-4. **How long a record is enough?** The package asks only for the 10,000 measured minutes that 0.01%
-   of the time needs, and a caller can't see how many there were. One dry week gives 3.5 dB on a
-   link for which the whole year gives 37.5 dB. Asking for a year's minutes would stop that, but
-   would refuse short campaigns.
-5. **Should the package guess at records that break README.md's rules but look valid?** It doesn't.
-   On that same link, five-minute averages that are repeated for every minute give 17 dB, a file
+4. **Should the package guess at records that break README.md's rules but look valid?** It doesn't.
+   Where a year needs 37.5 dB, five-minute averages repeated for every minute give 17 dB, a file
    that's 82% five-minute rows gives 34 dB, one without its dry minutes gives 79.5 dB, and 99 minutes
    of the missing-data code 999.9 give 277.5 dB. A guess could refuse good records, so the better
    cure is to know how the supplier writes these things.
@@ -41,6 +37,7 @@
    Question 1 has a case where this isn't met.
 5. No record can be read through the package, and the package never changes the records.
 6. Hiding the rain rate never makes a link look more reliable than the method says it is.
+7. No answer comes from records that lack a month.
 
 ## Other rules
 - The 0.01% rate is the lowest rate that at most 0.01% of the measured minutes exceed. Nothing is

@@ -49,8 +49,13 @@ called `rate_mm_h`. Other columns are ignored.
 
 There's one row for each minute, in order, dry minutes included. Each row is one line, so a quote
 has to close on the line where it opens. A rate is from 0 to 2,500 mm/h. A minute with no row or no
-rate wasn't measured, and isn't counted. A site needs at least 10,000 measured minutes, but give it
-whole years, since the answers are about an average year.
+rate wasn't measured, and isn't counted.
+
+A site needs at least 28,800 measured minutes (20 days) in each of the twelve calendar months.
+Months go by UTC, and the same month of different years adds up. Otherwise it's refused, and the
+error names the first month that falls short, counting from January. All measured minutes count
+alike, so **months that were measured more often weigh more**. Give it whole years, since the
+answers are about an average year.
 
 ## How the answers are worked out
 The fade comes from ITU-R P.530-17 and P.838-3, and covers rain alone. The ITU vouches for the
@@ -106,7 +111,9 @@ They say nothing of how long a call takes, or of the text that an answer or an e
 - A row is refused exactly when it isn't one line of CSV, doesn't have one good time and one good or
   blank rate, or isn't a whole number of minutes after the one before.
 - A file of good rows is refused exactly when most of its measured minutes are more than a minute
-  apart, or it has fewer than 10,000 of them.
+  apart, or a month has fewer than 28,800 of them. The reason that's given is the first of those
+  that applies, and the month is the first that falls short.
+- Every `Site` comes from records that have 28,800 measured minutes in each month.
 - A site's band is the one that holds the 0.01% rate of its measured minutes.
 
 These proofs show that each chunk of the file is passed on whole, a line at a time and decoded as

@@ -23,7 +23,7 @@ pub type Band = Int where 0 <= it < band_count
 pub type Rate = Int where 0 <= it <= 2500
 
 // 0.01% of the time is one minute in this many.
-pub const minutes_per_exceedance = 10_000
+const minutes_per_exceedance = 10_000
 
 // Only this module can look inside, and even a debugging trace shows nothing.
 pub sealed Licensed
@@ -85,18 +85,12 @@ pub spec fn is_climate_of(climate: Climate, rates: [Rate]) -> Bool {
   band_of(climate) == band_for(rates)
 }
 
-// Returns none if there are too few minutes for 0.01% of them to be a whole one.
-pub fn Tally.climate(self) -> Climate? {
+pub fn Tally.climate(self) -> Climate {
   claim never panics
-  claim (result is none) == (@rates.size < 10_000)
-  claim if result is some(climate) { is_rarely_exceeded(@rates, band_tops[band_of(climate)]) }
-  claim if result is some(climate) {
-    every band in 0..band_of(climate) { not is_rarely_exceeded(@rates, band_tops[band]) }
-  }
+  claim is_rarely_exceeded(@rates, band_tops[band_of(result)])
+  claim every band in 0..band_of(result) { not is_rarely_exceeded(@rates, band_tops[band]) }
+  claim is_climate_of(result, @rates)
 
-  claim if result is some(climate) { is_climate_of(climate, @rates) }
-
-  if @minutes < minutes_per_exceedance { return none }
   allowed = @minutes / minutes_per_exceedance
   band = @minutes_above.find_where(minutes => minutes <= allowed)
     else panic("no rate is above the last band")
@@ -131,9 +125,7 @@ pub proof fn bands_are_wide(band: Band) {
 pub proof fn only_the_band_shows(a: Tally, b: Tally, link: Link) {
   require band_for(a.rates) == band_for(b.rates)
 
-  claim if a.climate() is some(first) and b.climate() is some(second) {
-    identical(fade_curve(first, link), fade_curve(second, link))
-  }
+  claim identical(fade_curve(a.climate(), link), fade_curve(b.climate(), link))
 }
 
 proof fn limit_covers_rate(rates: [Rate], limit: Int) {

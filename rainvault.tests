@@ -46,7 +46,7 @@ test "an error says where the fault is, and is the same whatever the rates are" 
     (samples.row(2, "{rate}mm"), "the rain rate on line 4 isn't a possible number of mm/h"),
     (samples.row(2, "\"{rate}"), "line 4 isn't a CSV row with one cell for each column"),
     (samples.row(1, rate), "the time on line 4 isn't one or more whole minutes after the last"),
-    (samples.row(2, rate), "fewer than 10,000 minutes were measured"),
+    (samples.row(2, rate), "fewer than 28,800 minutes were measured in January"),
   )
   put("quay.csv", file_of([rate, rate], 2) + bad_row)
   expect "{load_error("quay")}" == "the records for the site quay are invalid: {fault}"

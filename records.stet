@@ -5,7 +5,8 @@ import time
 import ./bands { Climate, Rate }
 import ./series { Minute, Series }
 
-// A fault gives a line number at most. Never add a cell's text or value, which is licensed.
+// A fault gives a line number or a month at most. Never add a cell's text or value, which is
+// licensed.
 pub type Fault =
   | not_csv(line: Int)
   | missing_column
@@ -13,7 +14,7 @@ pub type Fault =
   | out_of_step(line: Int)
   | bad_rate(line: Int)
   | not_every_minute
-  | too_few_minutes
+  | short_month(time.Month)
 
 Fault is Shown {
   fn text(self) -> Text {
@@ -25,8 +26,8 @@ Fault is Shown {
       :out_of_step(line) => "the time on line {line} isn't one or more whole minutes after the last"
       :bad_rate(line) => "the rain rate on line {line} isn't a possible number of mm/h"
       :not_every_minute => "most rates are more than a minute apart"
-      :too_few_minutes =>
-        "fewer than {bands.minutes_per_exceedance.with_commas()} minutes were measured"
+      :short_month(month) => "fewer than {series.min_minutes_per_month.with_commas()} minutes "
+        + "were measured in {time.month_names[month - 1]}"
     }
   }
 }
@@ -79,18 +80,21 @@ pub fn Reader.finish(edit self) -> Climate fails Fault {
       and bands.is_climate_of(result, series.rates_of(@series.minutes))
   }
 
-  // A file whose rows are all good is refused only for these two reasons.
+  // A bad row comes first. Otherwise a file is refused only for the first of these that applies.
+  claim if fails fault { Reader.end_line failed fault or Reader.end_line never failed }
   claim if fails fault {
     match fault {
       :not_every_minute => series.is_mostly_gaps(@series.minutes)
-      :too_few_minutes => series.rates_of(@series.minutes).size < 10_000
+      :short_month(month) => not series.is_mostly_gaps(@series.minutes)
+        and series.is_first_short_month(@series.minutes, month)
       else => Reader.end_line failed fault
     }
   }
 
   if not @partial_line.is_empty() { @end_line() }
   if @series.is_too_coarse() { fail :not_every_minute }
-  @series.climate() else fail :too_few_minutes
+  if @series.first_short_month() is some(month) { fail :short_month(month) }
+  @series.climate()
 }
 
 fn Reader.end_line(edit self) fails Fault {

@@ -1,16 +1,16 @@
+import time
 import ./fade { FadeCurve }
 import ./link { Link }
 import ./samples { file_of, header, row }
 
-// 350,000 minutes from all through 2024, of which 35 are the heaviest rain and one is light. After
-// these, the reference rate is the second highest of the next 10,000 minutes.
+// 350,000 minutes from the months of 2024, of which 35 are the heaviest rain and one is light.
+// After these, the reference rate is the second highest of the next 10,000 minutes.
 const year_before: Series = {
   var earlier = Series.new()
   for index in 0..350_000 {
-    // The first 1,000 minutes of nearly every day.
-    day = index / 1_000 * 366 / 350 - 366
-    time = samples.moment_of(day * samples.minutes_per_day + index % 1_000)
-    earlier.add(Minute { time, rate: if index < 35 { 2500 } else if index == 35 { 1 } else { 0 } })
+    first_day = time.Date { year: 2024, month: index / 29_167 + 1, day: 1 }
+    rate: Rate = if index < 35 { 2500 } else if index == 35 { 1 } else { 0 }
+    earlier.add(Minute { time: first_day.start_of_day() + 1m * (index % 29_167), rate })
   }
 
   earlier
@@ -52,14 +52,37 @@ test "the last line needs no ending" {
 }
 
 test "minutes that weren't measured don't count as dry" {
-  expect read_alone(file_of(["99", "42", ""])) fails :too_few_minutes
   expect has_band_top(read(file_of(["99", "42", ""])), 102.0)
   expect has_band_top(read(file_of(["99", "42"], 9_998) + row(50_000, "0")), 102.0)
   expect has_band_top(read(file_of(["99", "42"], 9_999) + row(50_000, "0")), 45.0)
 }
 
-test "an empty file has too few minutes" {
-  expect read_alone(each("", header)) fails :too_few_minutes
+test "an empty file lacks January" { expect read_alone(each("", header)) fails :short_month(1) }
+
+// A year in which only each month's first or last minutes were measured, as many as its count.
+fn months_of(year: time.Year, counts: [Int; 12], are_last: Bool) -> Series {
+  var months = Series.new()
+  for index, count in counts {
+    first_day = time.Date { year, month: index + 1, day: 1 }
+    length = time.days_in_month(year, index + 1) * samples.minutes_per_day
+    for minute in 0..length {
+      is_measured = if are_last { minute >= length - count } else { minute < count }
+      rate: Rate? = if is_measured { 1 } else { none }
+      months.add(Minute { time: first_day.start_of_day() + 1m * minute, rate })
+    }
+  }
+
+  months
+}
+
+test "the first month that's a minute short is named, in any year" {
+  (year, are_last) = each((0, false), (1969, true), (2024, false), (9999, true))
+  var counts = [28_800; 12]
+  expect read("", earlier: months_of(year, counts, are_last)) succeeds
+  for month in reverse 1..=12 {
+    counts[month - 1] -= 1
+    expect read("", earlier: months_of(year, counts, are_last)) fails :short_month(month)
+  }
 }
 
 test "an impossible rate is refused by its line" {

@@ -1,17 +1,23 @@
 // Follows a site's minutes as they're read, and keeps only the counts that its checks and its
 // climate need.
 
-import time
+import time { Month }
 import ./bands { Climate, Rate, Tally }
 
 // One row of a site's records. It has no rate if that minute wasn't measured.
 pub data Minute { time: Moment, rate: Rate? }
+
+// Twenty days. Rain is seasonal, so records that lack a month could lack all of a site's storms.
+pub const min_minutes_per_month = 28_800
 
 pub type Series {
   last_time: Moment? = none,
   last_measured: Moment? = none,
   one_minute_steps: Size = 0,
   longer_steps: Size = 0,
+  // The month of `last_measured`, since finding every minute's would slow loading by a tenth.
+  last_month: Month = 1,
+  minutes_by_month: [Size; 12] = [0; 12],
   tally: Tally,
   pub readonly minutes: ProofOnly<List<Minute>> = proof_only([]),
 }
@@ -22,6 +28,8 @@ pub type Series {
   claim @last_measured == measured_times(@minutes).last()
   claim @longer_steps == gap_count(measured_times(@minutes))
   claim @one_minute_steps + @longer_steps == max(measured_times(@minutes).size - 1, 0)
+  claim if @last_measured is some(last) { @last_month == time.date(last).month }
+  claim every month in 1..=12 { @minutes_by_month[month - 1] == measured_in(@minutes, month) }
 
 // A minute that wasn't measured isn't a dry one, so it isn't counted.
 pub spec fn rates_of(minutes: [Minute]) -> [Rate] { minutes.filter_map(minute => minute.rate) }
@@ -62,12 +70,14 @@ spec fn measured_in(minutes: [Minute], month: Int) -> Int {
   minutes.count(minute => minute.rate is not none and time.date(minute.time).month == month)
 }
 
-pub spec fn has_month(minutes: [Minute], month: Int) -> Bool {
-  measured_in(minutes, month) >= 28_800
-}
+spec fn has_month(minutes: [Minute], month: Int) -> Bool { measured_in(minutes, month) >= 28_800 }
 
 pub spec fn has_every_month(minutes: [Minute]) -> Bool {
   every month in 1..=12 { has_month(minutes, month) }
+}
+
+pub spec fn is_first_short_month(minutes: [Minute], month: Month) -> Bool {
+  not has_month(minutes, month) and every earlier in 1..month { has_month(minutes, earlier) }
 }
 
 pub spec fn is_usable(minutes: [Minute]) -> Bool {
@@ -95,7 +105,9 @@ pub fn Series.add(edit self, minute: Minute) {
 
   // A row with no rate does what no row would, so it can't make poor records pass for good ones.
   claim if minute.rate is none {
-    @is_too_coarse() == (old self).is_too_coarse() and @tally.rates == old @tally.rates
+    @is_too_coarse() == (old self).is_too_coarse()
+      and @minutes_by_month == old @minutes_by_month
+      and @tally.rates == old @tally.rates
   }
 
   if minute.rate is some(rate) {
@@ -103,12 +115,23 @@ pub fn Series.add(edit self, minute: Minute) {
       if minute.time - last > 1m { @longer_steps += 1 } else { @one_minute_steps += 1 }
     }
 
+    if not (@last_measured is some(last) and is_same_day(last, minute.time)) {
+      @last_month = time.date(minute.time).month
+    }
+
     @last_measured = minute.time
+    @minutes_by_month[@last_month - 1] += 1
     @tally.add(rate)
   }
 
   @last_time = minute.time
   @minutes = proof_only(@minutes + [minute])
+}
+
+fn is_same_day(a: Moment, b: Moment) -> Bool {
+  claim if result { time.date(a) == time.date(b) }
+
+  a.round_down(24h) == b.round_down(24h)
 }
 
 // Averages over longer times flatten a storm's peak, and would give too small a margin.
@@ -118,10 +141,16 @@ pub fn Series.is_too_coarse(self) -> Bool {
   @longer_steps > @one_minute_steps
 }
 
-// Returns none if too few minutes were measured.
-pub fn Series.climate(self) -> Climate? {
-  claim (result is none) == (rates_of(@minutes).size < 10_000)
-  claim if result is some(climate) { bands.is_climate_of(climate, rates_of(@minutes)) }
+pub fn Series.first_short_month(self) -> Month? {
+  claim (result is none) == has_every_month(@minutes)
+  claim if result is some(month) { is_first_short_month(@minutes, month) }
+
+  index = try @minutes_by_month.find_where(minutes => minutes < min_minutes_per_month)
+  index + 1
+}
+
+pub fn Series.climate(self) -> Climate {
+  claim bands.is_climate_of(result, rates_of(@minutes))
 
   @tally.climate()
 }
