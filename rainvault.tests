@@ -152,12 +152,16 @@ test "a bad question is refused with its reason" {
 }
 
 test "a path over 60 km is refused" {
-  site = site_with(["20", "20"])
-  expect site.margin(link_of(60.0, 18.0), 99.999).decibels() == 62.5
+  light_site = site_with(["20", "20"])
+  expect light_site.margin(link_of(60.0, 18.0), 99.999).decibels() == 62.5
+  site = site_from(stormy_year("2", "36"))
+  expect site.margin(Link { ..usual_link, length_km: 60.0 }, 99.99).decibels() == 49.0
 
-  too_long = link_of(each(60.001, 100.0, 8000.0), 18.0)
-  expect site.margin(too_long, 99.999) fails :bad_length
-  expect site.availability(too_long, 25.0) fails :bad_length
+  for length_km in [60.001, 100.0, 8000.0] {
+    expect light_site.margin(link_of(length_km, 18.0), 99.999) fails :bad_length
+    expect site.margin(Link { ..usual_link, length_km }, 99.99) fails :bad_length
+    expect site.availability(Link { ..usual_link, length_km }, 25.0) fails :bad_length
+  }
 }
 
 // The method itself dips a little before 60 km, most of all in light rain.
