@@ -117,6 +117,32 @@ fn link_of(length_km: F64, frequency_ghz: F64 = 20.0) -> Link {
   Link { length_km, frequency_ghz, polarization: :horizontal }
 }
 
+test "a coarse gauge's site is answered for the top of a wide band" {
+  (light, storm, margin_db, availability) = each(
+    ("2", "36", 17.0, Percent(99.997)),
+    ("12", "36", 20.5, 99.9945),
+    ("12", "48", 20.5, 99.9945),
+    ("2.1", "36", 20.5, 99.9945),
+    ("16", "36", 20.5, 99.9945),
+    ("2", "48", 20.5, 99.9945),
+    ("15.24", "60.96", 31.5, 99.982),
+    ("15.24", "76.2", 31.5, 99.982),
+  )
+  site = site_from(stormy_year(light, storm))
+  expect site.margin(usual_link, 99.99).decibels() == margin_db
+  expect site.availability(usual_link, 25.0) == :at_least(availability)
+}
+
+test "one tip of a bucket and two get the same margin" {
+  expect usual_margin_db(stormy_year("12", each("12", "24"))) == 11.5
+}
+
+test "records with no light rain are refused, with the same error whatever they hold" {
+  (light, storm) = each(("16.1", "36"), ("30", "60"), ("0", "0"))
+  expect "{error_from(stormy_year(light, storm))}"
+    == "the records for the site quay are invalid: the records hold no light rain"
+}
+
 // At the band's top of 45 mm/h, the exact fades are 29.8 dB at 99.99%, 40.1 dB at 99.9959% and 58.6
 // dB at 99.999%.
 test "a site answers both kinds of question" {
