@@ -30,3 +30,16 @@ test "the band is the one that sorting the minutes finds" (wet: List<u8>) {
   expected = band_tops.first_where(top => top >= reference_rate) else panic("a u8 has a band")
   expect top_for(wet.map(rate => Rate(rate)), 10_000) == expected
 }
+
+// A bucket's step is in hundredths of a mm/h. These are 0.1 mm, 0.2 mm, 0.25 mm and 0.01 inch.
+test "whatever a tipping bucket's rate is, one tip more or less could give the same answers" {
+  step = each(600, 1200, 1500, 1524)
+  tops = List.filled_by(250_000 / step + 1, tips => {
+    rate = Rate((tips * step).ceil_div(100))
+    top_for([Rate(step.ceil_div(100)), rate, rate], 10_000)
+  })
+
+  for tips, top in tops {
+    expect tops.get(tips - 1) == top or tops.get(tips + 1) == top
+  }
+}
