@@ -57,6 +57,12 @@ error names the first month that falls short, counting from January. All measure
 alike, so **months that were measured more often weigh more**. Give it whole years, since the
 answers are about an average year.
 
+A site also needs some light rain, which is a minute above 0 and at most 16 mm/h. Records with
+none, or with no rain at all, are refused with the same error.
+
+If several refusals apply, a bad row comes first, then rates that are mostly more than a minute
+apart, then a short month, then no light rain.
+
 ## How the answers are worked out
 The fade comes from ITU-R P.530-17 and P.838-3, and covers rain alone. The ITU vouches for the
 method on paths of up to 60 km, so a longer one is refused. Even within that, the method can give a
@@ -70,8 +76,22 @@ That's the *exact margin*, which is then rounded up. It has two consequences:
 
 - A margin can be higher than the site's own rate calls for, by up to 10% or 20% where the rain is
   heavy, and by a larger share where it's light.
-- A determined caller can work out the band, though nothing finer. If a gauge's own steps are wider
-  than a band, as a tipping bucket's usually are, the band is enough to tell the exact rate.
+- A determined caller can work out the band's top, though nothing finer. The license allows that.
+
+A tipping bucket records so few rates that a band might hold only one of them: a 0.2 mm bucket
+records only multiples of 12 mm/h. So the bands go by the site's lightest rain, which is its lowest
+rate above 0.
+
+| Lightest rain | Bands |
+|-|-|
+| At most 2 mm/h | The ordinary ones. |
+| Above 2 and at most 16 mm/h | **Wide bands**, whose tops are 25, 50, 83, 113, 138, 168, 204, 248 and 301 mm/h, and then the ordinary ones from 332 up. |
+| Above 16 mm/h, or no rain | None, since the site is refused. |
+
+A wide band gets just the answers that a finer gauge's site with the same top gets, so it can cost
+much more margin. **One light minute makes a gauge count as fine.** If a bucket's records have a
+single rate above 0 and at most 2 mm/h, from a correction or another gauge, the site gets the
+ordinary bands, and a margin can give its exact rate away.
 
 The package can't guard the files themselves. A program that can grant the folder can also open it,
 so limit who can run programs where the records are.
@@ -92,12 +112,12 @@ These proofs stop at the exact margin. They show that it's worked out from the t
 band, and not that the formulas are right.
 
 **What a caller can learn**
-- Two sites in the same band hold just the same apart from their names, and give the same answer or
-  refusal to every question.
-- Each band is at least 5 mm/h wide and at least 10% wide, and none that's over 5 mm/h is over 12%.
+- Two sites whose bands have the same top hold just the same apart from their names, and give the
+  same answer or refusal to every question, whether or not either band is wide.
+- Each ordinary band is at least 5 mm/h wide and at least 10% wide, and none that's over 5 mm/h is over 12%.
 - A `LoadError` holds only the name that was asked for and a reason. For a bad row that's the row's
   line number and its fault, which depends on whether the rate is a possible one, and not otherwise
-  on its value.
+  on its value. A refusal for no light rain tells just that.
 - No file or question causes a panic, short of overflowing a count of minutes or running out of
   stack or memory.
 
@@ -111,10 +131,12 @@ They say nothing of how long a call takes, or of the text that an answer or an e
 - A row is refused exactly when it isn't one line of CSV, doesn't have one good time and one good or
   blank rate, or isn't a whole number of minutes after the one before.
 - A file of good rows is refused exactly when most of its measured minutes are more than a minute
-  apart, or a month has fewer than 28,800 of them. The reason that's given is the first of those
-  that applies, and the month is the first that falls short.
+  apart, a month has fewer than 28,800 of them, or none has light rain. The reason that's given is
+  the first of those that applies, and the month is the first that falls short.
 - Every `Site` comes from records that have 28,800 measured minutes in each month.
-- A site's band is the one that holds the 0.01% rate of its measured minutes.
+- A site's band is the one that holds the 0.01% rate of its measured minutes. It's a wide one
+  exactly when no minute is above 0 and at most 2 mm/h. A wide band's top is never below the top of
+  the ordinary band for the same rate.
 
 These proofs show that each chunk of the file is passed on whole, a line at a time and decoded as
 UTF-8, to Stet's CSV library, and they take up again at the rows that it returns. That those are the
@@ -130,7 +152,8 @@ later needs claims of its own.
   against a plain version of P.530 at every 0.1 GHz. NOTES.md says what an engineer should still
   check.
 - That the answer for a band is never more hopeful than the method's answer for the site's own rate,
-  and that both ends of every band get the plain version's answers for its top.
+  and that both ends of every ordinary band get the plain version's answers for its top.
+- That a wide band never gives a smaller margin or a higher availability than the ordinary one.
 - That every link of up to 60 km has a margin, and that none gets over 1.5 dB less than a shorter
   one.
 - That the margin for a target gives at least that target back, and that only a margin's whole steps

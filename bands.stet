@@ -3,20 +3,32 @@
 //
 // Rounding the answers isn't enough to hide that rate. A caller could search for the length at
 // which a margin goes up a step, and invert the formula. Here, all that such a search finds is the
-// band.
+// band. A coarse gauge, such as a tipping bucket, can record so few rates that a band might hold
+// only one, so its site gets a wide band.
 
 import ./fade { FadeCurve }
 import ./link { Link }
 
 // The top of each band, in mm/h. A band starts just above the one before it, and the first at 0.
-pub const band_tops: [Int; band_count] = [
+pub const band_tops: [Rate; band_count] = [
   5, 10, 15, 20, 25, 30, 35, 40, 45, 50, 55, 61, 68, 75, 83, 92, 102, 113, 125, 138, 152, 168, 185,
   204, 225, 248, 273, 301, 332, 366, 403, 444, 489, 538, 592, 652, 718, 790, 869, 956, 1052, 1158,
   1274, 1402, 1543, 1698, 1868, 2055, 2261, 2500,
 ]
 
+// The same for a coarse gauge. Each of these is in `band_tops`, so a wide band is made of whole
+// bands.
+const wide_band_tops: [Rate; 31] = [
+  25, 50, 83, 113, 138, 168, 204, 248, 301, 332, 366, 403, 444, 489, 538, 592, 652, 718, 790, 869,
+  956, 1052, 1158, 1274, 1402, 1543, 1698, 1868, 2055, 2261, 2500,
+]
+
+// A gauge's step is judged by the lightest rain that it recorded, in mm/h.
+const max_fine_step = 2
+const max_coarse_step = 16
+
 const band_count = 50
-pub type Band = Int where 0 <= it < band_count
+type Band = Int where 0 <= it < band_count
 
 // A minute's rain in mm/h, rounded up, which never moves it to another band. The heaviest minute
 // ever reported is about 2,300, so anything above this is a fault or a code such as 9999.
@@ -27,19 +39,25 @@ const minutes_per_exceedance = 10_000
 
 // Only this module can look inside, and even a debugging trace shows nothing.
 pub sealed Licensed
-pub type Climate = Licensed<Band>
 
-fn band_of(climate: Climate) -> Band { reveal climate }
+// The top of a site's band. It doesn't say whether the band is a wide one.
+pub type Climate = Licensed<Rate>
 
-// Counts a site's minutes as they're read, so that no rate is kept.
+fn top_of(climate: Climate) -> Rate { reveal climate }
+
+// Counts a site's minutes as they're read, and keeps no rate but the lightest.
 pub type Tally {
   minutes: Size = 0,
   minutes_above: [Size; band_count] = [0; band_count],
+  lightest_rain: Rate? = none,
   pub readonly rates: ProofOnly<List<Rate>> = proof_only([]),
 }
   claim @minutes == @rates.size
   claim every band in 0..band_count {
     @minutes_above[band] == @rates.count(rate => rate > band_tops[band])
+  }
+  claim every limit: Rate {
+    has_rain_up_to(@rates, limit) == (@lightest_rain is some(lightest) and lightest <= limit)
   }
 
 pub fn Tally.new() -> Tally {
@@ -53,10 +71,15 @@ pub fn Tally.add(edit self, rate: Rate) {
 
   @minutes += 1
   @rates = proof_only(@rates + [rate])
+  if rate > 0 { @lightest_rain = min(rate, @lightest_rain else rate) }
   for band, top in band_tops {
     if rate <= top { break }
     @minutes_above[band] += 1
   }
+}
+
+pub spec fn has_rain_up_to(rates: [Rate], limit: Int) -> Bool {
+  rates.any(rate => 0 < rate <= limit)
 }
 
 // Whether it rains harder than `limit` for at most 0.01% of the minutes.
@@ -73,24 +96,37 @@ pub spec fn reference_rate(rates: [Rate]) -> Int {
   range_list(0, 2500).find_where(limit => is_rarely_exceeded(rates, limit)) else 2500
 }
 
-// The band that holds the reference rate of these minutes.
-pub spec fn band_for(rates: [Rate]) -> Band {
-  claim reference_rate(rates) <= band_tops[result]
-  claim result == 0 or reference_rate(rates) > band_tops[result - 1]
+// The top of the band that holds a rate.
+spec fn band_top(rate: Rate) -> Rate {
+  band_tops[band_tops.find_where(top => rate <= top) else never]
+}
 
-  band_tops.find_where(top => reference_rate(rates) <= top) else never
+// The top of the wide band that holds a rate.
+spec fn wide_band_top(rate: Rate) -> Rate {
+  wide_band_tops[wide_band_tops.find_where(top => rate <= top) else never]
+}
+
+// The top of the band that these minutes are answered for.
+pub spec fn band_top_for(rates: [Rate]) -> Rate {
+  claim reference_rate(rates) <= result
+
+  rate = reference_rate(rates)
+  if has_rain_up_to(rates, 2) { band_top(rate) } else { wide_band_top(rate) }
 }
 
 pub spec fn is_climate_of(climate: Climate, rates: [Rate]) -> Bool {
-  band_of(climate) == band_for(rates)
+  has_rain_up_to(rates, 16) and top_of(climate) == band_top_for(rates)
 }
 
-pub fn Tally.climate(self) -> Climate {
+// Returns none if there's no light rain, since the gauge might then be too coarse for any band.
+pub fn Tally.climate(self) -> Climate? {
   claim never panics
-  claim is_rarely_exceeded(@rates, band_tops[band_of(result)])
-  claim every band in 0..band_of(result) { not is_rarely_exceeded(@rates, band_tops[band]) }
-  claim is_climate_of(result, @rates)
+  claim (result is not none) == has_rain_up_to(@rates, 16)
+  claim if result is some(climate) { is_rarely_exceeded(@rates, top_of(climate)) }
+  claim if result is some(climate) { is_climate_of(climate, @rates) }
 
+  step = try @lightest_rain
+  if step > max_coarse_step { return none }
   allowed = @minutes / minutes_per_exceedance
   band = @minutes_above.find_where(minutes => minutes <= allowed)
     else panic("no rate is above the last band")
@@ -102,12 +138,20 @@ pub fn Tally.climate(self) -> Climate {
     limit_covers_rate(@rates, top)
   }
 
-  Licensed(band)
+  prove every lower in 0..band { band_tops[lower] < reference_rate(@rates) }
+  prove reference_rate(@rates) <= band_tops[band]
+  prove band_tops[band] == band_top(reference_rate(@rates))
+  proof wide_bands_are_whole_bands(reference_rate(@rates))
+
+  if step <= max_fine_step { return Licensed(band_tops[band]) }
+  wide_top = wide_band_tops.first_where(top => top >= band_tops[band])
+    else panic("the last bands have the same top")
+  Licensed(wide_top)
 }
 
 // Returns a link's fades at the worst site that's in this band or a lighter one.
 pub fn fade_curve(climate: Climate, link: Link) -> FadeCurve {
-  FadeCurve.up_to_rate(link, F64(band_tops[band_of(climate)]))
+  FadeCurve.up_to_rate(link, F64(top_of(climate)))
 }
 
 // The bands are wide, so knowing one isn't knowing the rate. They're little wider than they have to
@@ -120,12 +164,20 @@ pub proof fn bands_are_wide(band: Band) {
   claim band_tops[band] - bottom == 5 or (band_tops[band] - bottom) * 100 <= bottom * 12
 }
 
-// Two sites whose reference rates share a band have the same fades on every link, however else
-// their records differ. So no series of questions can tell them apart.
-pub proof fn only_the_band_shows(a: Tally, b: Tally, link: Link) {
-  require band_for(a.rates) == band_for(b.rates)
+// So a wide band's top is never below the top of the band that a finer gauge would get.
+pub proof fn wide_bands_are_whole_bands(rate: Rate) {
+  claim wide_band_top(rate) == wide_band_top(band_top(rate))
+  claim wide_band_top(rate) >= band_top(rate)
+}
 
-  claim identical(fade_curve(a.climate(), link), fade_curve(b.climate(), link))
+// Two sites whose bands have the same top have the same fades on every link, however else their
+// records or their gauges differ. So no series of questions can tell them apart.
+pub proof fn only_the_band_shows(a: Tally, b: Tally, link: Link) {
+  require band_top_for(a.rates) == band_top_for(b.rates)
+
+  claim if a.climate() is some(first) and b.climate() is some(second) {
+    identical(fade_curve(first, link), fade_curve(second, link))
+  }
 }
 
 proof fn limit_covers_rate(rates: [Rate], limit: Int) {

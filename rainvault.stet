@@ -96,10 +96,11 @@ pub proof fn availability_never_decreases(site: Site, path: Link, smaller_db: F6
   availability.never_decreases(bands.fade_curve(site.climate, path), smaller_db, larger_db)
 }
 
-// Two sites whose 0.01% rates share a band hold just the same, apart from their names, and give the
-// same answer or refusal to every question. So no series of questions can tell them apart.
+// Two sites whose bands have the same top hold just the same, apart from their names, and give the
+// same answer or refusal to every question. So no series of questions can tell them apart, even if
+// only one of the bands is wide.
 pub proof fn only_the_band_shows(a: Site, b: Site, path: Link, target: Percent, margin_db: F64) {
-  require a.band() == b.band()
+  require a.band_top() == b.band_top()
 
   claim identical(a, Site { ..b, name: a.name, minutes: a.minutes })
   claim if a.margin(path, target) returns answer { b.margin(path, target) == answer }
@@ -115,7 +116,7 @@ pub proof fn only_the_band_shows(a: Site, b: Site, path: Link, target: Percent, 
 
 // The exact margin is worked out for the top of the band that holds the file's own 0.01% rate.
 pub proof fn answers_are_for_the_top_of_the_band(site: Site, path: Link, target: Covered) {
-  spec top = bands.band_tops[site.band()]
+  spec top = site.band_top()
 
   claim bands.reference_rate(series.rates_of(site.minutes)) <= top
   claim identical(
@@ -124,7 +125,7 @@ pub proof fn answers_are_for_the_top_of_the_band(site: Site, path: Link, target:
   )
 }
 
-spec fn Site.band(self) -> bands.Band { bands.band_for(series.rates_of(@minutes)) }
+spec fn Site.band_top(self) -> Int { bands.band_top_for(series.rates_of(@minutes)) }
 
 spec fn decibels_in(half_decibel_steps: Size) -> F64 { F64(half_decibel_steps) / 2.0 }
 

@@ -15,6 +15,7 @@ pub type Fault =
   | bad_rate(line: Int)
   | not_every_minute
   | short_month(time.Month)
+  | no_light_rain
 
 Fault is Shown {
   fn text(self) -> Text {
@@ -28,6 +29,7 @@ Fault is Shown {
       :not_every_minute => "most rates are more than a minute apart"
       :short_month(month) => "fewer than {series.min_minutes_per_month.with_commas()} minutes "
         + "were measured in {time.month_names[month - 1]}"
+      :no_light_rain => "the records hold no light rain"
     }
   }
 }
@@ -87,6 +89,8 @@ pub fn Reader.finish(edit self) -> Climate fails Fault {
       :not_every_minute => series.is_mostly_gaps(@series.minutes)
       :short_month(month) => not series.is_mostly_gaps(@series.minutes)
         and series.is_first_short_month(@series.minutes, month)
+      :no_light_rain => series.is_usable(@series.minutes)
+        and not bands.has_rain_up_to(series.rates_of(@series.minutes), 16)
       else => Reader.end_line failed fault
     }
   }
@@ -94,7 +98,7 @@ pub fn Reader.finish(edit self) -> Climate fails Fault {
   if not @partial_line.is_empty() { @end_line() }
   if @series.is_too_coarse() { fail :not_every_minute }
   if @series.first_short_month() is some(month) { fail :short_month(month) }
-  @series.climate()
+  @series.climate() else fail :no_light_rain
 }
 
 fn Reader.end_line(edit self) fails Fault {

@@ -149,8 +149,10 @@ pub fn Series.first_short_month(self) -> Month? {
   index + 1
 }
 
-pub fn Series.climate(self) -> Climate {
-  claim bands.is_climate_of(result, rates_of(@minutes))
+// Returns none if there's no light rain.
+pub fn Series.climate(self) -> Climate? {
+  claim (result is not none) == bands.has_rain_up_to(rates_of(@minutes), 16)
+  claim if result is some(climate) { bands.is_climate_of(climate, rates_of(@minutes)) }
 
   @tally.climate()
 }
