@@ -115,6 +115,8 @@ band, and not that the formulas are right.
 - Two sites whose bands have the same top hold just the same apart from their names, and give the
   same answer or refusal to every question, whether or not either band is wide.
 - Each ordinary band is at least 5 mm/h wide and at least 10% wide, and none that's over 5 mm/h is over 12%.
+- A bucket of 0.1 mm, 0.2 mm, 0.25 mm or 0.01 inch gets wide bands, and each of those holds at least
+  two rates that it can record. For the last two, the lowest band's are 0 and one tip.
 - A `LoadError` holds only the name that was asked for and a reason. For a bad row that's the row's
   line number and its fault, which depends on whether the rate is a possible one, and not otherwise
   on its value. A refusal for no light rain tells just that.

@@ -170,6 +170,24 @@ pub proof fn wide_bands_are_whole_bands(rate: Rate) {
   claim wide_band_top(rate) >= band_top(rate)
 }
 
+// The rate that a bucket records for this many tips in a minute. Its step is in hundredths of a
+// mm/h.
+spec fn tipped(step: Int, tips: Int) -> Int { (tips * step).ceil_div(100) }
+
+// A bucket of 0.1 mm, 0.2 mm, 0.25 mm or 0.01 inch gets a wide band, and the two highest rates that
+// it can record up to that band's top are both in the band. So the band doesn't give its rate away.
+pub proof fn a_bucket_has_two_rates_in_its_band(rates: [Rate], step: Int) {
+  require step is 600 | 1200 | 1500 | 1524
+  require every rate in rates { rate == 0 or rate >= tipped(step, 1) }
+
+  spec top = band_top_for(rates)
+  spec tips = top * 100 / step
+
+  claim top == wide_band_top(reference_rate(rates))
+  claim tips >= 1
+  claim wide_band_top(tipped(step, tips)) == top and wide_band_top(tipped(step, tips - 1)) == top
+}
+
 // Two sites whose bands have the same top have the same fades on every link, however else their
 // records or their gauges differ. So no series of questions can tell them apart.
 pub proof fn only_the_band_shows(a: Tally, b: Tally, link: Link) {
