@@ -1,18 +1,9 @@
 # Notes
 
 ## Open questions about the spec
-1. **The spec names no propagation method, band or file format.** The package uses ITU-R P.530-17
-   and P.838-3, from 1 to 100 GHz and from 99% to 99.999%, and CSV files as README.md describes.
-   The formulas and the reference values in the tests were written without the ITU's texts at hand.
-   An engineer should compare them with those texts before the answers go into reports.
-2. **P.530's `log10 (f/10)^0.8` can be read two ways.** The package takes `log10((f/10)^0.8)`, which
-   gives the larger margin at most targets, by up to about 4.4%. From about 99.94% to 99.99% it gives
-   the smaller one, by up to 0.3%.
-3. **Should the package guess at records that break README.md's rules but look valid?** It doesn't.
-   Where a year needs 37.5 dB, five-minute averages repeated for every minute give 17 dB, a file
-   that's 82% five-minute rows gives 34 dB, one without its dry minutes gives 79.5 dB, and 99 minutes
-   of the missing-data code 999.9 give 277.5 dB. A guess could refuse good records, so the better
-   cure is to know how the supplier writes these things.
+1. **Are there gauges with a coarse step other than those of the four buckets in rule 8?** Any step
+   of up to 16 mm/h is loaded, but at some, such as 14 and 16, the wide band from 113 to 138 holds
+   only one rate, which a margin would then give away.
 
 ## Rules that must always hold
 1. A margin is a whole number of half-decibel steps, and is never below the exact margin.
@@ -31,6 +22,7 @@
 ## Other rules
 - The 0.01% rate is the lowest rate that at most 0.01% of the measured minutes exceed. Nothing is
   interpolated.
+- P.530's `log10 (f/10)^0.8` is read as `log10((f/10)^0.8)`.
 - One bad row refuses the whole site, and leaves the other sites alone.
 - Each row's time has to be a whole number of minutes after the one before it, so a repeat is refused.
 - A file is refused if most of the steps from one measured minute to the next are longer than a

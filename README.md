@@ -63,13 +63,20 @@ none, or with no rain at all, are refused with the same error.
 If several refusals apply, a bad row comes first, then rates that are mostly more than a minute
 apart, then a short month, then no light rain.
 
+The package doesn't guess at records that look valid. **Five-minute averages that are repeated for
+every minute, and missing-data codes such as 999.9, are taken as real rain.** The first make a
+margin too small and the second too large, so find out how the supplier writes these things.
+
 ## How the answers are worked out
 The fade comes from ITU-R P.530-17 and P.838-3, and covers rain alone. The ITU vouches for the
 method on paths of up to 60 km, so a longer one is refused. Even within that, the method can give a
 long path a slightly smaller margin than a shorter one. All that it needs of a site is the rain rate
 that's exceeded 0.01% of the time.
 
-Half-decibel steps alone wouldn't hide that rate, since a caller could search for the length at
+The formulas, and the tests' reference values, were written without the ITU's texts at hand. **An
+engineer should compare the formulas with the ITU's texts** before the answers go into reports.
+
+Half-decibel steps alone wouldn't hide the 0.01% rate, since a caller could search for the length at
 which the margin goes up a step. So the package keeps only the rate's **band**, which is 5 mm/h or
 about 10% wide, whichever is more, and answers for the worst site in that band or a lighter one.
 That's the *exact margin*, which is then rounded up. It has two consequences:
@@ -91,7 +98,8 @@ rate above 0.
 A wide band gets just the answers that a finer gauge's site with the same top gets, so it can cost
 much more margin. **One light minute makes a gauge count as fine.** If a bucket's records have a
 single rate above 0 and at most 2 mm/h, from a correction or another gauge, the site gets the
-ordinary bands, and a margin can give its exact rate away.
+ordinary bands, and a margin can give its exact rate away. The wide bands are made for buckets of
+0.1 mm, 0.2 mm, 0.25 mm and 0.01 inch, and one of them can hold a single rate of another gauge.
 
 The package can't guard the files themselves. A program that can grant the folder can also open it,
 so limit who can run programs where the records are.
@@ -114,7 +122,8 @@ band, and not that the formulas are right.
 **What a caller can learn**
 - Two sites whose bands have the same top hold just the same apart from their names, and give the
   same answer or refusal to every question, whether or not either band is wide.
-- Each ordinary band is at least 5 mm/h wide and at least 10% wide, and none that's over 5 mm/h is over 12%.
+- Each ordinary band is at least 5 mm/h wide and at least 10% wide, and none that's over 5 mm/h is
+  over 12%.
 - A bucket of 0.1 mm, 0.2 mm, 0.25 mm or 0.01 inch gets wide bands, and each of those holds at least
   two rates that it can record. For the last two, the lowest band's are 0 and one tip.
 - A `LoadError` holds only the name that was asked for and a reason. For a bad row that's the row's
@@ -151,8 +160,7 @@ later needs claims of its own.
 
 ## What's only tested
 - The ITU formulas, for all three polarizations: against P.838's table, against worked examples, and
-  against a plain version of P.530 at every 0.1 GHz. NOTES.md says what an engineer should still
-  check.
+  against a plain version of P.530 at every 0.1 GHz.
 - That the answer for a band is never more hopeful than the method's answer for the site's own rate,
   and that both ends of every ordinary band get the plain version's answers for its top.
 - That a wide band never gives a smaller margin or a higher availability than the ordinary one.
