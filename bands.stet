@@ -123,6 +123,12 @@ pub fn Tally.climate(self) -> Climate? {
   claim never panics
   claim (result is not none) == has_rain_up_to(@rates, 16)
   claim if result is some(climate) { is_rarely_exceeded(@rates, top_of(climate)) }
+  claim if result is some(climate) and has_rain_up_to(@rates, 2) {
+    every band in 0..band_count {
+      band_tops[band] >= top_of(climate) or not is_rarely_exceeded(@rates, band_tops[band])
+    }
+  }
+
   claim if result is some(climate) { is_climate_of(climate, @rates) }
 
   step = try @lightest_rain
@@ -138,6 +144,7 @@ pub fn Tally.climate(self) -> Climate? {
     limit_covers_rate(@rates, top)
   }
 
+  prove every other in band..band_count { band_tops[other] >= band_tops[band] }
   prove every lower in 0..band { band_tops[lower] < reference_rate(@rates) }
   prove reference_rate(@rates) <= band_tops[band]
   prove band_tops[band] == band_top(reference_rate(@rates))
@@ -164,7 +171,7 @@ pub proof fn bands_are_wide(band: Band) {
   claim band_tops[band] - bottom == 5 or (band_tops[band] - bottom) * 100 <= bottom * 12
 }
 
-// So a wide band's top is never below the top of the band that a finer gauge would get.
+// Rates that share a band share a wide band too, and its top is never the lower of the two.
 pub proof fn wide_bands_are_whole_bands(rate: Rate) {
   claim wide_band_top(rate) == wide_band_top(band_top(rate))
   claim wide_band_top(rate) >= band_top(rate)

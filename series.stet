@@ -72,7 +72,7 @@ spec fn measured_in(minutes: [Minute], month: Int) -> Int {
 
 spec fn has_month(minutes: [Minute], month: Int) -> Bool { measured_in(minutes, month) >= 28_800 }
 
-pub spec fn has_every_month(minutes: [Minute]) -> Bool {
+spec fn has_every_month(minutes: [Minute]) -> Bool {
   every month in 1..=12 { has_month(minutes, month) }
 }
 
