@@ -144,6 +144,7 @@ pub fn Tally.climate(self) -> Climate? {
     limit_covers_rate(@rates, top)
   }
 
+  // So this band holds the reference rate, and the wide band that holds its top does too.
   prove every other in band..band_count { band_tops[other] >= band_tops[band] }
   prove every lower in 0..band { band_tops[lower] < reference_rate(@rates) }
   prove reference_rate(@rates) <= band_tops[band]
