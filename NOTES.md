@@ -1,9 +1,7 @@
 # Notes
 
 ## Open questions about the spec
-1. **Are there gauges with a coarse step other than those of the four buckets in rule 8?** Any step
-   of up to 16 mm/h is loaded, but at some, such as 14 and 16, the wide band from 113 to 138 holds
-   only one rate, which a margin would then give away.
+None.
 
 ## Rules that must always hold
 1. A margin is a whole number of half-decibel steps, and is never below the exact margin.
@@ -18,6 +16,12 @@
    that the gauge can record.
 9. No answer or error tells two loaded sites with the same band top apart.
 10. A wide band never gives a smaller margin or a higher availability than the ordinary band would.
+11. A plan's margins are whole half-decibel steps within their ceilings, and with them the route
+    reaches the target.
+12. A route is never more available than its weakest hop, and raising a hop's margin never lowers
+    the route's availability.
+13. No route answer or refusal changes when a site is swapped for another with the same band top,
+    apart from any site's name.
 
 ## Other rules
 - The 0.01% rate is the lowest rate that at most 0.01% of the measured minutes exceed. Nothing is
@@ -29,3 +33,5 @@
   minute. Exactly half is accepted, and rows with no rate make no difference.
 - Hidden files and subfolders aren't sites.
 - A negative margin gives `:below_99`, and isn't refused.
+- A route whose hops' outages add up to exactly 1% is available at least 99%.
+- A hop with no ceiling is planned like one whose ceiling is infinite.
