@@ -15,7 +15,10 @@ import ./fade
 import ./link
 import ./margin
 import ./records
+import ./route
 import ./series
+
+part route_questions
 
 pub type Link = link.Link
 pub type Polarization = link.Polarization

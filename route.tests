@@ -35,3 +35,8 @@ test "a route's answer is shown with a line for each hop" {
   expect "{add_up([:below_99, :at_least(99.991)])}"
     == "route: below 99%\nhop 1: below 99% (weakest)\nhop 2: at least 99.991%"
 }
+
+test "a refusal is shown with its reason" {
+  expect "{RouteRefusal.bad_hop_count}" == "a route has to have from 1 to 50 hops"
+  expect "{RouteRefusal.bad_hop(2, :bad_margin)}" == "hop 2: the margin isn't a number"
+}
