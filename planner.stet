@@ -3,11 +3,35 @@
 // Margins come in steps, so giving each next step to the hop that gains most can miss the best
 // plan. This works back from the last hop instead, and keeps the best plan so far for every outage.
 
+import ./availability
+import ./fade { FadeCurve }
 import ./margin { Margin }
 import ./route { Outage, max_hops }
 
+// No fade needs more than this, which is `margin.max_fade_db` in steps.
+const max_steps = 2_000_000_000_000
+
 // A margin that a hop could have, and the outage that it would leave.
 pub data Choice { margin: Margin, outage: Outage }
+
+// Returns each margin up to the ceiling that leaves a hop less outage than the step before it.
+pub fn menu_for(curve: FadeCurve, ceiling_db: F64) -> List<Choice> {
+  at_ceiling = availability.given_by(curve, ceiling_db)
+  var menu = List<Choice>()
+  for steps in 0..=max_steps {
+    margin = Margin { half_decibel_steps: steps }
+    if not (margin.decibels() <= ceiling_db) { break }
+    given = availability.given_by(curve, margin.decibels())
+    if given is :at_least(percent) {
+      outage = route.outage_at(percent)
+      if menu.last()?.outage != outage { menu.push(Choice { margin, outage }) }
+    }
+
+    if given == at_ceiling { break }
+  }
+
+  menu
+}
 
 // What a plan is judged by: its steps of margin, and then its outage.
 type Cost { steps: Int, outage: Int }

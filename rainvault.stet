@@ -14,6 +14,7 @@ import ./bands
 import ./fade
 import ./link
 import ./margin
+import ./planner
 import ./records
 import ./route
 import ./series

@@ -3,6 +3,7 @@
 import ./availability { Availability }
 import ./fade { Covered, Percent, min_percent }
 import ./link { Refusal }
+import ./margin { Margin }
 
 pub const max_hops = 50
 
@@ -44,13 +45,32 @@ RouteAvailability is Shown {
   }
 }
 
-pub type RouteRefusal = bad_hop_count | bad_hop(HopNumber, Refusal)
+pub data Plan {
+  // In the route's order, so hop 1's is at index 0.
+  margins: List<Margin>,
+  availability: RouteAvailability,
+}
+
+Plan is Shown {
+  fn text(self) -> Text {
+    "margins: {@margins.map(each => "{each}").join(", ")}\n{@availability}"
+  }
+}
+
+pub type RouteRefusal =
+  | bad_hop_count
+  | bad_hop(HopNumber, Refusal)
+  | unsupported_target
+  // This holds the route's best availability within its ceilings.
+  | out_of_reach(Availability)
 
 RouteRefusal is Shown {
   fn text(self) -> Text {
     match self {
       :bad_hop_count => "a route has to have from 1 to {max_hops} hops"
       :bad_hop(number, reason) => "hop {number}: {reason}"
+      :unsupported_target => "{Refusal.unsupported_target}"
+      :out_of_reach(best) => "the target is out of reach, and the route's best is {best}"
     }
   }
 }

@@ -39,4 +39,8 @@ test "a route's answer is shown with a line for each hop" {
 test "a refusal is shown with its reason" {
   expect "{RouteRefusal.bad_hop_count}" == "a route has to have from 1 to 50 hops"
   expect "{RouteRefusal.bad_hop(2, :bad_margin)}" == "hop 2: the margin isn't a number"
+  expect "{RouteRefusal.unsupported_target}"
+    == "the target availability has to be from 99% to 99.999%"
+  expect "{RouteRefusal.out_of_reach(:at_least(99.989))}"
+    == "the target is out of reach, and the route's best is at least 99.989%"
 }

@@ -2,7 +2,9 @@
 
 import grants
 import system { FakeDisk }
-import ./rainvault { Availability, Covered, HopWithMargin, Link, Site, route_availability }
+import ./rainvault {
+  Availability, Covered, Hop, HopWithMargin, Link, Plan, Site, plan_route, route_availability,
+}
 import ./samples
 
 with Fs, Disk, FileInfo, FileControl = FakeDisk.new()
@@ -25,17 +27,13 @@ const link_c = Link { length_km: 20.0, frequency_ghz: 7.0, polarization: :vertic
 const not_a_number = 0.0 / 0.0
 
 // The hops A, B and C.
-fn usual_route() -> List<HopWithMargin> {
+fn usual_route() -> List<Hop> {
   site = harbor()
-  [
-    HopWithMargin { site, link: link_a, margin_db: 30.0 },
-    HopWithMargin { site: ridge(), link: link_b, margin_db: 30.0 },
-    HopWithMargin { site, link: link_c, margin_db: 30.0 },
-  ]
+  [Hop { site, link: link_a }, Hop { site: ridge(), link: link_b }, Hop { site, link: link_c }]
 }
 
-fn with_margins(hops: [HopWithMargin], margins_db: [F64]) -> List<HopWithMargin> {
-  List.filled_by(hops.size, at => HopWithMargin { ..hops[at], margin_db: margins_db[at] })
+fn with_margins(hops: [Hop], margins_db: [F64]) -> List<HopWithMargin> {
+  List.filled_by(hops.size, at => hops[at].with_margin(margins_db[at]))
 }
 
 fn at_least(percents: [Covered]) -> List<Availability> {
@@ -84,7 +82,7 @@ test "a route has 1 to 50 hops, which is checked before any hop is" {
 }
 
 test "the first bad hop is refused, for its length, then its frequency, then its margin" {
-  var hops = usual_route()
+  var hops = with_margins(usual_route(), [30.0, 30.0, 30.0])
   hops[2].link.frequency_ghz = 0.5
   hops[2].margin_db = not_a_number
   expect route_availability(hops) fails :bad_hop(3, :unsupported_frequency)
@@ -96,4 +94,120 @@ test "the first bad hop is refused, for its length, then its frequency, then its
   expect route_availability(hops) fails :bad_hop(2, :bad_length)
   hops[0].margin_db = not_a_number
   expect route_availability(hops) fails :bad_hop(1, :bad_margin)
+}
+
+fn margins_db_in(plan: Plan) -> List<F64> { plan.margins.map(margin => margin.decibels()) }
+
+fn with_ceiling(take hops: List<Hop>, number: Int, ceiling_db: F64) -> List<Hop> {
+  hops[number - 1].ceiling_db = ceiling_db
+  hops
+}
+
+test "a plan has the least total margin that reaches the target" {
+  hops = usual_route()
+  four_nines = plan_route(hops, 99.99)
+  expect margins_db_in(four_nines) == [24.5, 35.5, 6.5]
+  expect four_nines.availability.end_to_end == :at_least(99.9902)
+  expect four_nines.availability.outage_minutes_per_year == 52
+  expect four_nines.availability.weakest_hop == 2
+  expect four_nines.availability == route_availability(with_margins(hops, [24.5, 35.5, 6.5]))
+
+  three_nines = plan_route(hops, 99.9)
+  expect margins_db_in(three_nines) == [10.0, 15.0, 3.5]
+  expect three_nines.availability.end_to_end == :at_least(99.9033)
+  expect three_nines.availability.outage_minutes_per_year == 509
+}
+
+test "a plan for one hop is the single link's margin" {
+  hops = usual_route()
+  expect margins_db_in(plan_route([hops[0]], 99.99)) == [17.0]
+
+  targets: List<Covered> = [99, 99.0001, 99.5, 99.9, 99.99, 99.9989, 99.999]
+  for hop in hops {
+    for target in targets {
+      expect plan_route([hop], target).margins == [hop.site.margin(hop.link, target)]
+    }
+  }
+}
+
+test "a plan stays within the whole steps of its ceilings" {
+  hops = usual_route()
+  plan = plan_route(with_ceiling(hops, 1, 22.4), 99.99)
+  expect margins_db_in(plan) == [22.0, 38.0, 7.0]
+  expect plan.availability.end_to_end == :at_least(99.99)
+  expect plan.availability.outage_minutes_per_year == 53 and plan.availability.weakest_hop == 1
+
+  expect plan_route(with_ceiling(hops, 1, 22.0), 99.99) == plan
+  for ceiling_db in [24.5, 1e300, F64.infinity()] {
+    expect plan_route(with_ceiling(hops, 1, ceiling_db), 99.99) == plan_route(hops, 99.99)
+  }
+}
+
+test "a target that's out of reach is refused with the route's best" {
+  hops = usual_route()
+  expect plan_route(with_ceiling(hops, 2, 30.4), 99.99) fails :out_of_reach(:at_least(99.989))
+  for ceiling_db in [1.0, 0.0, -0.1, -F64.infinity()] {
+    expect plan_route(with_ceiling(hops, 1, ceiling_db), 99.99) fails :out_of_reach(:below_99)
+  }
+
+  expect margins_db_in(plan_route(hops, 99.997)) == [33.5, 56.5, 7.0]
+  expect plan_route(hops, 99.9971) fails :out_of_reach(:at_least(99.997))
+
+  weak_hop = Hop { ..hops[0], ceiling_db: 2.0 }
+  expect plan_route([weak_hop, weak_hop], 99) fails :out_of_reach(:below_99)
+}
+
+test "a hop that never fades needs no margin, but a negative ceiling still puts it below 99%" {
+  hop = Hop { site: harbor(), link: Link { ..link_c, length_km: 5e-324 } }
+  expect margins_db_in(plan_route([hop], 99.999)) == [0.0]
+  expect margins_db_in(plan_route([Hop { ..hop, ceiling_db: -0.0 }], 99.999)) == [0.0]
+  expect plan_route([Hop { ..hop, ceiling_db: -0.1 }], 99) fails :out_of_reach(:below_99)
+}
+
+test "of equal plans, the one with the smaller margins first is given" {
+  hop = Hop { site: harbor(), link: link_a }
+  two_hops = plan_route([hop, hop], 99.98)
+  expect margins_db_in(two_hops) == [16.5, 17.5]
+  expect two_hops.availability.end_to_end == :at_least(99.9804)
+  expect margins_db_in(plan_route([hop, hop, hop], 99.9)) == [10.5, 10.5, 11.0]
+}
+
+test "a plan is for 1 to 50 hops" {
+  hop = Hop { site: harbor(), link: link_a }
+  plan = plan_route(List.filled(50, hop), 99.9)
+  expect margins_db_in(plan) == List.filled(50, 28.0)
+  expect plan.availability.end_to_end == :at_least(99.9)
+  expect plan.availability.outage_minutes_per_year == 526
+
+  expect plan_route([], 99.9) fails :bad_hop_count
+  expect plan_route(List.filled(51, hop), 99.9) fails :bad_hop_count
+  expect plan_route(
+    List.filled(51, Hop { ..hop, ceiling_db: not_a_number }),
+    98,
+  ) fails :bad_hop_count
+}
+
+test "a plan is refused for a bad hop, then for its target's range, and only then as out of reach" {
+  var hops = usual_route()
+  expect plan_route(hops, 98) fails :unsupported_target
+  expect plan_route(hops, 99.9991) fails :unsupported_target
+  expect plan_route(with_ceiling(hops, 1, -1.0), 98.9999) fails :unsupported_target
+
+  hops[2].link.frequency_ghz = 0.5
+  expect plan_route(with_ceiling(hops, 1, -1.0), 99.9) fails :bad_hop(3, :unsupported_frequency)
+  hops[1].link.length_km = 61.0
+  expect plan_route(hops, 99.9) fails :bad_hop(2, :bad_length)
+  expect plan_route(hops, 98) fails :bad_hop(2, :bad_length)
+  expect plan_route(with_ceiling(hops, 1, not_a_number), 98) fails :bad_hop(1, :bad_margin)
+}
+
+test "a plan is shown with its answer" {
+  hops = usual_route()
+  expect "{plan_route(hops, 99.99)}" == """
+    margins: 24.5 dB, 35.5 dB, 6.5 dB
+    route: at least 99.9902%, with an outage of at most 52 minutes a year
+    hop 1: {hops[0].site.availability(link_a, 24.5)}
+    hop 2: {hops[1].site.availability(link_b, 35.5)} (weakest)
+    hop 3: {hops[2].site.availability(link_c, 6.5)}
+    """
 }
