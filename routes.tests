@@ -1,9 +1,11 @@
 // Asks about routes as a caller would, at sites that are loaded from files.
 
 import grants
+import random
 import system { FakeDisk }
 import ./rainvault {
-  Availability, Covered, Hop, HopWithMargin, Link, Plan, Site, plan_route, route_availability,
+  Availability, Covered, Hop, HopWithMargin, Link, Percent, Plan, Polarization, Site, plan_route,
+  route_availability,
 }
 import ./samples
 
@@ -210,4 +212,111 @@ test "a plan is shown with its answer" {
     hop 2: {hops[1].site.availability(link_b, 35.5)} (weakest)
     hop 3: {hops[2].site.availability(link_c, 6.5)}
     """
+}
+
+// Each whole step up to the hop's ceiling, or up to the margin for 99.999%, with its outage in
+// steps of 0.0001%. This and plain_plan use only the answers for single links.
+fn plain_outages(hop: Hop) -> List<(Int, Int)> {
+  var all = List<(Int, Int)>()
+  for steps in 0..=hop.site.margin(hop.link, 99.999).half_decibel_steps {
+    if hop.ceiling_db is some(ceiling_db) and F64(steps) / 2.0 > ceiling_db { break }
+    if hop.site.availability(hop.link, F64(steps) / 2.0) is :at_least(percent) {
+      all.push((steps, 1_000_000 - percent.units))
+    }
+  }
+
+  all
+}
+
+// Tries every plan for three hops, and returns the best one's steps.
+fn plain_plan(hops: [Hop], target: Covered) -> List<Int>? {
+  outages = hops.map(hop => plain_outages(hop))
+  var best: (Int, Int, Int, Int, Int)? = none
+  for (a, outage_a) in outages[0] {
+    for (b, outage_b) in outages[1] {
+      for (c, outage_c) in outages[2] {
+        rank = (a + b + c, outage_a + outage_b + outage_c, a, b, c)
+        if 1_000_000 - rank.1 >= target.units and rank <= (best else rank) { best = rank }
+      }
+    }
+  }
+
+  (_, _, a, b, c) = try best
+  [a, b, c]
+}
+
+fn random_hop(edit rng: random.Rng, sites: [Site]) -> Hop {
+  link = Link {
+    length_km: 0.5 + 4.0 * rng.float(),
+    frequency_ghz: 5.0 + 13.0 * rng.float(),
+    polarization: Polarization.all[rng.below(3)],
+  }
+
+  ceiling_db = if rng.below(3) == 0 { some(20.0 * rng.float()) } else { none }
+  Hop { site: sites[rng.below(sites.size)], link, ceiling_db }
+}
+
+// Three hops, of which two are often alike, so that plans tie.
+fn random_route(edit rng: random.Rng, sites: [Site]) -> List<Hop> {
+  pool = List.filled_by(3, _ => random_hop(edit rng, sites))
+  List.filled_by(3, _ => pool[rng.below(3)])
+}
+
+// The outages are spread over the whole range, with as many under 0.01% as over 0.1%.
+fn random_target(edit rng: random.Rng) -> Covered {
+  Percent.units(1_000_000 - F64.pow(10.0, 1.0 + 3.0 * rng.float()).to_int_clamped(10, 10_000))
+}
+
+test "a plan is the one that trying every margin on every hop finds" {
+  sites = [harbor(), ridge()]
+  var rng = random.new(1)
+  for _ in 0..300 {
+    hops = random_route(edit rng, sites)
+    target = random_target(edit rng)
+    if plain_plan(hops, target) is some(steps) {
+      expect margins_db_in(plan_route(hops, target)) == steps.map(count => F64(count) / 2.0)
+    } else {
+      at_ceilings = route_availability(hops.map(hop => hop.with_margin(hop.ceiling_db else 1e6)))
+      expect plan_route(hops, target) fails :out_of_reach(at_ceilings.end_to_end)
+      expect not at_ceilings.end_to_end.reaches(target)
+    }
+  }
+}
+
+fn at_site(hops: [Hop], site: Site) -> List<Hop> { hops.map(hop => Hop { ..hop, site }) }
+
+fn printed_plan(hops: [Hop], target: Percent) -> Text {
+  "{plan_route(hops, target) catch reason { return "{reason}" }}"
+}
+
+test "sites with the same band top get the same report, whatever their names or gauges" {
+  (fine, coarse) = (load("fine", "2", "48"), load("coarse", "12", "36"))
+  var rng = random.new(2)
+  for _ in 0..50 {
+    hops = random_route(edit rng, [fine])
+    target = random_target(edit rng)
+    expect printed_plan(at_site(hops, coarse), target) == printed_plan(hops, target)
+  }
+}
+
+fn total_db(plan: Plan) -> F64 {
+  F64(plan.margins.sum(margin => margin.half_decibel_steps)) / 2.0
+}
+
+test "a wide band never gives a plan less margin in all than the ordinary band would" {
+  (fine, coarse) = (load("fine", "2", "45"), load("coarse", "15", "45"))
+  var rng = random.new(3)
+  for _ in 0..100 {
+    hops = random_route(edit rng, [fine])
+    target = random_target(edit rng)
+    wide = plan_route(at_site(hops, coarse), target) catch :out_of_reach(_) { continue }
+    expect total_db(wide) >= total_db(plan_route(hops, target))
+  }
+}
+
+test "a wide band can move a step of a plan from one hop to another" {
+  var hops = usual_route()
+  expect margins_db_in(plan_route(hops, 99.982)) == [20.0, 28.5, 6.0]
+  hops[2].site = load("coarse", "12", "36")
+  expect margins_db_in(plan_route(hops, 99.982)) == [19.5, 29.5, 7.5]
 }
