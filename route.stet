@@ -20,14 +20,39 @@ const all_the_time = 1_000_000
 
 pub fn outage_at(percent: Covered) -> Outage { all_the_time - percent.units }
 
-pub data RouteAvailability {
-  end_to_end: Availability,
+pub type RouteAvailability {
+  pub readonly end_to_end: Availability,
   // This is none if the route is below 99%.
-  outage_minutes_per_year: Int?,
+  pub readonly outage_minutes_per_year: Int?,
   // In the route's order, so hop 1 is at index 0.
-  hops: List<Availability>,
-  weakest_hop: HopNumber,
+  pub readonly hops: List<Availability>,
+  pub readonly weakest_hop: HopNumber,
 }
+  claim match @end_to_end {
+    :below_99 => total_outage(@hops) > 10_000 and @outage_minutes_per_year is none
+    :at_least(percent) => percent.units == 1_000_000 - total_outage(@hops)
+      and @outage_minutes_per_year is some(minutes)
+      and (minutes - 1) * 1_000_000 < total_outage(@hops) * 525_960 <= minutes * 1_000_000
+  }
+  claim @weakest_hop <= @hops.size
+  claim every hop in @hops { outage_of(hop) <= outage_of(@hops[@weakest_hop - 1]) }
+  claim every at in 0..@weakest_hop - 1 {
+    outage_of(@hops[at]) < outage_of(@hops[@weakest_hop - 1])
+  }
+  // A route is never more available than any of its hops.
+  claim if @end_to_end is :at_least(percent) {
+    every hop in @hops { hop.reaches(percent) }
+  }
+
+// In steps of 0.0001%. All that's known of a hop below 99% is that its outage is over 1%.
+pub spec fn outage_of(hop: Availability) -> Int {
+  match hop {
+    :below_99 => 10_001
+    :at_least(percent) => 1_000_000 - percent.units
+  }
+}
+
+pub spec fn total_outage(hops: [Availability]) -> Int { hops.sum(hop => outage_of(hop)) }
 
 RouteAvailability is Shown {
   fn text(self) -> Text {
@@ -78,6 +103,8 @@ RouteRefusal is Shown {
 // Returns the answer for a route whose hops have these availabilities.
 pub fn add_up(take hops: List<Availability>) -> RouteAvailability {
   require 1 <= hops.size <= max_hops
+
+  claim result.hops == old hops
 
   weakest_at = hops.find_min_by(hop => units_of(hop)) else panic("a route has a hop")
   outage = Outage.of(hops.sum(hop => all_the_time - units_of(hop)))
