@@ -1,7 +1,7 @@
 // Finds the availability that a margin gives.
 
 import ./fade { Covered, FadeCurve, Percent, max_percent, min_percent }
-import ./margin
+import ./margin { Margin }
 
 // The method says nothing below 99% or above 99.999%, so an answer is a lower bound.
 pub type Availability = below_99 | at_least(Covered)
@@ -88,5 +88,40 @@ proof fn search_never_decreases(
     middle = midpoint(low, high)
     search_never_decreases(curve, smaller_db, larger_db, middle, high)
     search_never_decreases(curve, smaller_db, larger_db, low, middle - 0.0001)
+  }
+}
+
+// A margin gives just what its whole steps give, and steps beyond the largest fade add nothing.
+pub proof fn only_whole_steps_count(curve: FadeCurve, whole: Margin, margin_db: F64) {
+  require whole.half_decibel_steps <= margin.max_steps, whole.decibels() <= margin_db
+
+  spec next = Margin { half_decibel_steps: whole.half_decibel_steps + 1 }
+
+  claim if margin_db < next.decibels() or whole.half_decibel_steps == margin.max_steps {
+    given_by(curve, margin_db) == given_by(curve, whole.decibels())
+  }
+
+  if margin_db < next.decibels() or whole.half_decibel_steps == margin.max_steps {
+    prove every target: Covered {
+      is_enough(curve, margin_db, target) == is_enough(curve, whole.decibels(), target)
+    }
+
+    searches_agree(curve, margin_db, whole.decibels(), min_percent, max_percent)
+  }
+}
+
+proof fn searches_agree(curve: FadeCurve, a_db: F64, b_db: F64, low: Covered, high: Covered) {
+  require low <= high
+  require every target: Covered {
+    is_enough(curve, a_db, target) == is_enough(curve, b_db, target)
+  }
+
+  claim search(curve, a_db, low, high) == search(curve, b_db, low, high)
+  decreases high.units - low.units
+
+  if low < high {
+    middle = midpoint(low, high)
+    searches_agree(curve, a_db, b_db, middle, high)
+    searches_agree(curve, a_db, b_db, low, middle - 0.0001)
   }
 }

@@ -3,6 +3,9 @@
 // This keeps each step exact as a float. No link that fits in the solar system comes near it.
 pub const max_fade_db = 1e12
 
+// The margin for that fade.
+pub const max_steps = 2_000_000_000_000
+
 pub data Margin { half_decibel_steps: Size }
 
 Margin is Ordered
