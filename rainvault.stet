@@ -19,7 +19,7 @@ import ./records
 import ./route
 import ./series
 
-part route_questions
+part route_questions, proofs/routes
 
 pub type Link = link.Link
 pub type Polarization = link.Polarization

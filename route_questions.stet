@@ -96,15 +96,75 @@ pub proof fn route_availability_never_decreases(before: [HopWithMargin], after: 
 // Returns the margins with the least total that make a route available `target` percent of the
 // time. A tie goes to the higher availability, and then to the smaller margin on the earlier hop.
 pub fn plan_route(hops: [Hop], target: Percent) -> Plan fails RouteRefusal uses nothing {
-  best = route_availability(hops.map(hop => hop.with_margin(hop.most_db()))).end_to_end
+  claim never panics except ["deep recursion"]
+
+  // A ceiling is refused just as a margin would be, and that comes before anything about the
+  // target.
+  claim if route_availability(at_ceilings(hops)) fails reason { fails reason }
+  claim if route_availability(at_ceilings(hops)) returns best {
+    if target < 99 or target > 99.999 {
+      fails :unsupported_target
+    } else if best.end_to_end.reaches(target) {
+      succeeds
+    } else {
+      fails :out_of_reach(given) and given == best.end_to_end
+    }
+  }
+
+  claim if succeeds { are_within_ceilings(hops, result.margins) }
+  claim if succeeds {
+    result.availability == route_availability(with_margins(hops, result.margins))
+  }
+
+  claim if succeeds { result.availability.end_to_end.reaches(target) }
+
+  best = route_availability(at_ceilings(hops))
   if not (fade.min_percent <= target <= fade.max_percent) { fail :unsupported_target }
 
-  menus = hops.map(hop => {
-    planner.menu_for(bands.fade_curve(hop.site.climate, hop.link), hop.most_db())
-  })
+  menus = hops.map(hop => planner.menu_for(hop.curve(), hop.most_db()))
+  prove every at in 0..hops.size {
+    planner.is_menu_for(hops[at].curve(), hops[at].most_db(), menus[at])
+  }
 
-  choices = planner.best_plan(menus, route.outage_at(target)) else fail :out_of_reach(best)
+  proof ceilings_are_a_rival(hops, menus, best, target)
+  choices =
+    planner.best_plan(menus, route.outage_at(target)) else fail :out_of_reach(best.end_to_end)
   margins = choices.map(choice => choice.margin)
-  planned = List.filled_by(hops.size, at => hops[at].with_margin(margins[at].decibels()))
-  Plan { margins, availability: route_availability(planned) }
+  proof choices_are_true(hops, menus, choices, margins)
+  proof within_ceilings_is_no_better(hops, margins)
+  Plan { margins, availability: route_availability(with_margins(hops, margins)) }
+}
+
+fn Hop.curve(self) -> fade.FadeCurve { bands.fade_curve(@site.climate, @link) }
+
+fn at_ceilings(hops: [Hop]) -> List<HopWithMargin> {
+  claim result.size == hops.size
+  claim every at, hop in hops {
+    has_margin(result[at], hop, hop.ceiling_db else F64.infinity())
+  }
+
+  hops.map(hop => hop.with_margin(hop.most_db()))
+}
+
+fn with_margins(hops: [Hop], margins: [Margin]) -> List<HopWithMargin> {
+  require margins.size == hops.size
+
+  claim result.size == hops.size
+  claim every at, hop in hops {
+    has_margin(result[at], hop, decibels_in(margins[at].half_decibel_steps))
+  }
+
+  List.filled_by(hops.size, at => hops[at].with_margin(margins[at].decibels()))
+}
+
+spec fn has_margin(given: HopWithMargin, hop: Hop, margin_db: F64) -> Bool {
+  identical(given, HopWithMargin { site: hop.site, link: hop.link, margin_db })
+}
+
+pub spec fn are_within_ceilings(hops: [Hop], margins: [Margin]) -> Bool {
+  margins.size == hops.size and every at, hop in hops {
+    if hop.ceiling_db is some(ceiling_db) {
+      decibels_in(margins[at].half_decibel_steps) <= ceiling_db
+    }
+  }
 }
