@@ -121,11 +121,7 @@ pub fn plan_route(hops: [Hop], target: Percent) -> Plan fails RouteRefusal uses 
   best = route_availability(at_ceilings(hops))
   if not (fade.min_percent <= target <= fade.max_percent) { fail :unsupported_target }
 
-  menus = hops.map(hop => planner.menu_for(hop.curve(), hop.most_db()))
-  prove every at in 0..hops.size {
-    planner.is_menu_for(hops[at].curve(), hops[at].most_db(), menus[at])
-  }
-
+  menus = menus_for(hops)
   proof ceilings_are_a_rival(hops, menus, best, target)
   choices =
     planner.best_plan(menus, route.outage_at(target)) else fail :out_of_reach(best.end_to_end)
@@ -133,6 +129,12 @@ pub fn plan_route(hops: [Hop], target: Percent) -> Plan fails RouteRefusal uses 
   proof choices_are_true(hops, menus, choices, margins)
   proof within_ceilings_is_no_better(hops, margins)
   Plan { margins, availability: route_availability(with_margins(hops, margins)) }
+}
+
+fn menus_for(hops: [Hop]) -> List<List<planner.Choice>> {
+  claim are_menus_for(hops, result)
+
+  hops.map(hop => planner.menu_for(hop.curve(), hop.most_db()))
 }
 
 fn Hop.curve(self) -> fade.FadeCurve { bands.fade_curve(@site.climate, @link) }
@@ -168,3 +170,63 @@ pub spec fn are_within_ceilings(hops: [Hop], margins: [Margin]) -> Bool {
     }
   }
 }
+
+// If any margins within the ceilings reach the target, there's a plan, and it's at least as good:
+// by its total, then by its availability, and then by the first hop where they differ.
+pub proof fn no_margins_beat_the_plan(
+  hops: [Hop],
+  target: Covered,
+  others: [Margin],
+  theirs: RouteAvailability,
+) {
+  require are_within_ceilings(hops, others)
+  require route_availability(with_margins(hops, others)) returns answer and answer == theirs
+  require theirs.end_to_end.reaches(target)
+
+  claim plan_route(hops, target) returns plan and is_as_good(plan, others, theirs)
+
+  prove every at in 0..hops.size { with_margins(hops, others)[at].fault() is none }
+  prove every at in 0..hops.size { at_ceilings(hops)[at].fault() is none }
+
+  within_ceilings_is_no_better(hops, others)
+  menus = menus_for(hops)
+  rival = choices_of(theirs.hops, others.map(each => each.half_decibel_steps))
+  margins_are_a_rival(hops, menus, target, others, theirs, rival)
+  choices = planner.best_plan(menus, route.outage_at(target)) else never
+  prove planner.is_as_good(choices, rival)
+  margins = choices.map(choice => choice.margin)
+  choices_are_true(hops, menus, choices, margins)
+  plan = plan_route(hops, target)
+  prove plan.margins == margins
+  prove total_steps(margins) == planner.total_steps(choices)
+  prove total_steps(others) == planner.total_steps(rival)
+  prove route.total_outage(plan.availability.hops) == planner.total_outage(choices)
+  if planner.starts_no_higher(choices, rival) {
+    prove every at in 0..others.size {
+      if margins[..at] == others[..at] {
+        margins[at].half_decibel_steps <= others[at].half_decibel_steps
+      }
+    } by {
+      prove every before in 0..at { margins[..at][before] == others[..at][before] }
+      planner.first_difference(choices, rival, at)
+    }
+  }
+}
+
+spec fn is_as_good(plan: Plan, others: [Margin], theirs: RouteAvailability) -> Bool {
+  if total_steps(plan.margins) != total_steps(others) {
+    return total_steps(plan.margins) < total_steps(others)
+  }
+
+  if plan.availability.end_to_end != theirs.end_to_end {
+    return theirs.end_to_end is :at_least(percent) and plan.availability.end_to_end.reaches(percent)
+  }
+
+  plan.margins.size == others.size and every at in 0..others.size {
+    if plan.margins[..at] == others[..at] {
+      plan.margins[at].half_decibel_steps <= others[at].half_decibel_steps
+    }
+  }
+}
+
+spec fn total_steps(margins: [Margin]) -> Int { margins.sum(each => each.half_decibel_steps) }

@@ -104,3 +104,13 @@ proof fn beats_rival(
   prove total_steps(found.choices)
     == first.margin.half_decibel_steps + total_steps(found.choices[1..])
 }
+
+pub proof fn first_difference(a: [Choice], b: [Choice], at: Int) {
+  require starts_no_higher(a, b), 0 <= at < a.size, at < b.size
+  require every before in 0..at { a[before].margin == b[before].margin }
+
+  claim a[at].margin.half_decibel_steps <= b[at].margin.half_decibel_steps
+  decreases at
+
+  if at > 0 { first_difference(a[1..], b[1..], at - 1) }
+}

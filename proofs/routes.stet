@@ -82,3 +82,35 @@ proof fn within_ceilings_is_no_better(hops: [Hop], margins: [Margin]) {
     route_availability_never_decreases(with_margins(hops, margins), at_ceilings(hops))
   }
 }
+
+proof fn margins_are_a_rival(
+  hops: [Hop],
+  menus: [List<planner.Choice>],
+  target: Covered,
+  others: [Margin],
+  theirs: RouteAvailability,
+  rival: [planner.Choice],
+) {
+  require are_menus_for(hops, menus), are_within_ceilings(hops, others)
+  require route_availability(with_margins(hops, others)) returns answer and answer == theirs
+  require theirs.end_to_end.reaches(target)
+  require rival == choices_of(theirs.hops, others.map(each => each.half_decibel_steps))
+
+  claim planner.is_rival(menus, route.outage_at(target), rival)
+  claim planner.total_outage(rival) == route.total_outage(theirs.hops)
+  claim every at in 0..hops.size { rival[at].margin == others[at] }
+
+  prove rival.size == hops.size
+  prove every at in 0..hops.size { rival[at].margin == others[at] }
+  prove every at in 0..hops.size {
+    theirs.hops[at] == availability.given_by(hops[at].curve(), others[at].decibels())
+  }
+
+  prove every at in 0..hops.size { rival[at].outage == route.outage_of(theirs.hops[at]) }
+  prove every at in 0..hops.size {
+    rival[at].outage == planner.outage_with(hops[at].curve(), others[at].half_decibel_steps)
+  }
+
+  prove every at in 0..hops.size { others[at].decibels() <= hops[at].most_db() }
+  prove planner.total_outage(rival) == route.total_outage(theirs.hops)
+}
