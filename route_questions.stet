@@ -230,3 +230,51 @@ spec fn is_as_good(plan: Plan, others: [Margin], theirs: RouteAvailability) -> B
 }
 
 spec fn total_steps(margins: [Margin]) -> Int { margins.sum(each => each.half_decibel_steps) }
+
+// Swapping any of a route's sites for others with the same band tops changes no answer or refusal.
+pub proof fn only_the_bands_show_in_an_answer(a: [HopWithMargin], b: [HopWithMargin]) {
+  require a.size == b.size
+  require every at, hop in a {
+    identical(b[at], HopWithMargin { ..hop, site: b[at].site })
+      and b[at].site.band_top() == hop.site.band_top()
+  }
+
+  claim if route_availability(a) returns answer { route_availability(b) == answer }
+  claim if route_availability(a) fails reason { route_availability(b) fails reason }
+
+  prove every at in 0..a.size { identical(a[at].site.climate, b[at].site.climate) } by {
+    only_the_band_shows(a[at].site, b[at].site, a[at].link, 99, a[at].margin_db)
+  }
+
+  prove every at in 0..a.size { a[at].fault() == b[at].fault() }
+
+  if route_availability(a) returns first {
+    second = route_availability(b)
+    prove every at in 0..a.size { first.hops[at] == second.hops[at] }
+    prove first.hops == second.hops
+    prove first.weakest_hop == second.weakest_hop
+  }
+}
+
+pub proof fn only_the_bands_show_in_a_plan(a: [Hop], b: [Hop], target: Percent) {
+  require a.size == b.size
+  require every at, hop in a {
+    identical(b[at], Hop { ..hop, site: b[at].site })
+      and b[at].site.band_top() == hop.site.band_top()
+  }
+
+  claim if plan_route(a, target) returns plan { plan_route(b, target) == plan }
+  claim if plan_route(a, target) fails reason { plan_route(b, target) fails reason }
+
+  only_the_bands_show_in_an_answer(at_ceilings(a), at_ceilings(b))
+  prove every at in 0..a.size { identical(a[at].site.climate, b[at].site.climate) } by {
+    only_the_band_shows(a[at].site, b[at].site, a[at].link, 99, 0.0)
+  }
+
+  prove every at in 0..a.size { identical(a[at].curve(), b[at].curve()) }
+  prove every at in 0..a.size { menus_for(a)[at] == menus_for(b)[at] }
+  prove menus_for(a) == menus_for(b)
+  if plan_route(a, target) returns plan {
+    only_the_bands_show_in_an_answer(with_margins(a, plan.margins), with_margins(b, plan.margins))
+  }
+}
