@@ -44,30 +44,14 @@ pub fn menu_for(curve: FadeCurve, ceiling_db: F64) -> List<Choice> {
 
     step = Margin { half_decibel_steps: steps }
     given = availability.given_by(curve, step.decibels())
-    prove outage_with(curve, steps) == route.outage_of(given)
-    spec before = menu
     if given is :at_least(percent) {
       outage = route.outage_at(percent)
       if menu.last()?.outage != outage { menu.push(Choice { margin: step, outage }) }
-      prove menu[menu.size - 1].outage == outage
-        and menu[menu.size - 1].margin.half_decibel_steps <= steps
     }
 
-    prove has_match(menu, steps, outage_with(curve, steps))
-    prove every done in 0..steps { has_match(menu, done, outage_with(curve, done)) } by {
-      prove has_match(before, done, outage_with(curve, done))
-    }
+    if given == :at_least(most) { return menu }
 
-    if given == :at_least(most) {
-      prove every more: Size {
-        if decibels_in(more) <= ceiling_db { has_match(menu, more, outage_with(curve, more)) }
-      } by {
-        never_worse(curve, more, ceiling_db)
-      }
-
-      return menu
-    }
-
+    // The ceiling gives more than this step does, so the next one is within it too.
     proof availability.only_whole_steps_count(curve, step, ceiling_db)
     steps += 1
   }
@@ -107,6 +91,7 @@ Cost is Ordered
 // A choice for each of a route's last few hops.
 type Tail { choices: List<Choice>, cost: Cost }
   claim @cost.steps == total_steps(@choices) and @cost.outage == total_outage(@choices)
+  // This keeps a route's total from overflowing.
   claim @cost.steps <= @choices.size * (1 << 56)
 
 pub spec fn total_steps(plan: [Choice]) -> Int {
@@ -154,6 +139,8 @@ pub fn best_plan(menus: [List<Choice>], allowed: Outage) -> List<Choice>? {
   var tails = List.filled(allowed + 1, no_hops)
   for at, menu in reverse menus {
     invariant tails.size == allowed + 1
+
+    // Each budget has the best plan for the hops that are done.
     invariant every budget in 0..=allowed { is_best(menus[at..], budget, tails[budget]) }
 
     longer = List.filled_by(allowed + 1, budget => best_tail(menu, tails, budget))
@@ -186,6 +173,7 @@ fn best_tail(menu: [Choice], later: [Tail?], budget: Size) -> Tail? {
         and cost.outage == first.outage + rest.cost.outage
     }
 
+    // No choice so far ranks ahead of `best`.
     invariant every other in menu[..at] {
       if rest_after(other, later, budget) is some(rest) {
         best is some((cost, first)) and ranks_no_worse(cost, first, other, rest)

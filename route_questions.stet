@@ -44,9 +44,6 @@ pub fn route_availability(hops: [HopWithMargin]) -> RouteAvailability fails Rout
   for at, hop in hops {
     invariant answers.size == at
     invariant every done in 0..at { hops[done].fault() is none }
-    invariant every done in 0..at {
-      answers[done] == hops[done].site.availability(hops[done].link, hops[done].margin_db)
-    }
 
     answer = hop.site.availability(hop.link, hop.margin_db) catch reason {
       fail :bad_hop(at + 1, reason)
@@ -185,7 +182,6 @@ pub proof fn no_margins_beat_the_plan(
 
   claim plan_route(hops, target) returns plan and is_as_good(plan, others, theirs)
 
-  prove every at in 0..hops.size { with_margins(hops, others)[at].fault() is none }
   prove every at in 0..hops.size { at_ceilings(hops)[at].fault() is none }
 
   within_ceilings_is_no_better(hops, others)
@@ -207,7 +203,6 @@ pub proof fn no_margins_beat_the_plan(
         margins[at].half_decibel_steps <= others[at].half_decibel_steps
       }
     } by {
-      prove every before in 0..at { margins[..at][before] == others[..at][before] }
       planner.first_difference(choices, rival, at)
     }
   }
@@ -242,16 +237,11 @@ pub proof fn only_the_bands_show_in_an_answer(a: [HopWithMargin], b: [HopWithMar
   claim if route_availability(a) returns answer { route_availability(b) == answer }
   claim if route_availability(a) fails reason { route_availability(b) fails reason }
 
-  prove every at in 0..a.size { identical(a[at].site.climate, b[at].site.climate) } by {
-    only_the_band_shows(a[at].site, b[at].site, a[at].link, 99, a[at].margin_db)
-  }
-
-  prove every at in 0..a.size { a[at].fault() == b[at].fault() }
+  prove every at in 0..a.size { identical(a[at].site.climate, b[at].site.climate) }
 
   if route_availability(a) returns first {
     second = route_availability(b)
     prove every at in 0..a.size { first.hops[at] == second.hops[at] }
-    prove first.hops == second.hops
     prove first.weakest_hop == second.weakest_hop
   }
 }
@@ -271,7 +261,6 @@ pub proof fn only_the_bands_show_in_a_plan(a: [Hop], b: [Hop], target: Percent) 
     only_the_band_shows(a[at].site, b[at].site, a[at].link, 99, 0.0)
   }
 
-  prove every at in 0..a.size { identical(a[at].curve(), b[at].curve()) }
   prove every at in 0..a.size { menus_for(a)[at] == menus_for(b)[at] }
   prove menus_for(a) == menus_for(b)
   if plan_route(a, target) returns plan {

@@ -88,7 +88,6 @@ proof fn beats_rival(
   ) else never
   prove total_outage(rival) == rival[0].outage + total_outage(rival[1..])
   prove total_steps(rival) == rival[0].margin.half_decibel_steps + total_steps(rival[1..])
-  prove total_outage(rival[1..]) >= 0
   prove is_rival(menus[1..], budget - stand_in.outage, rival[1..])
   prove is_best(menus[1..], budget - stand_in.outage, later[budget - stand_in.outage])
   prove rest_after(stand_in, later, budget) is some(rest) and is_as_good(rest.choices, rival[1..])
@@ -96,8 +95,6 @@ proof fn beats_rival(
   first = found.choices[0]
   if first.outage <= rival[0].outage {
     prove is_rival(menus[1..], budget - first.outage, rival[1..])
-    prove is_best(menus[1..], budget - first.outage, later[budget - first.outage])
-    prove is_as_good(found.choices[1..], rival[1..])
   }
 
   prove total_outage(found.choices) == first.outage + total_outage(found.choices[1..])

@@ -30,14 +30,8 @@ proof fn ceilings_are_a_rival(
 
   if best.end_to_end.reaches(target) {
     rival = choices_of(best.hops, best.hops.map(_ => Size(margin.max_steps)))
-    prove rival.size == hops.size
-    prove every at in 0..hops.size {
-      best.hops[at] == availability.given_by(hops[at].curve(), hops[at].most_db())
-    }
 
-    prove every at in 0..hops.size { rival[at].outage == route.outage_of(best.hops[at]) }
     prove planner.total_outage(rival) == route.total_outage(best.hops)
-    prove planner.is_rival(menus, route.outage_at(target), rival)
   }
 }
 
@@ -60,9 +54,6 @@ proof fn choices_are_true(
       and choices[at].outage
         == planner.outage_with(hops[at].curve(), margins[at].half_decibel_steps)
   }
-
-  prove every at in 0..hops.size { at_ceilings(hops)[at].fault() is none }
-  prove every at in 0..hops.size { with_margins(hops, margins)[at].fault() is none }
 
   answer = route_availability(with_margins(hops, margins))
   prove every at in 0..hops.size { route.outage_of(answer.hops[at]) == choices[at].outage }
@@ -111,6 +102,5 @@ proof fn margins_are_a_rival(
     rival[at].outage == planner.outage_with(hops[at].curve(), others[at].half_decibel_steps)
   }
 
-  prove every at in 0..hops.size { others[at].decibels() <= hops[at].most_db() }
   prove planner.total_outage(rival) == route.total_outage(theirs.hops)
 }
