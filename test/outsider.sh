@@ -40,3 +40,15 @@ expect_refused private-field '_ = site.minutes'
 expect_refused not-printable 'Console.print("{site}")'
 expect_refused not-comparable '_ = site == site'
 expect_refused not-public '_ = site.exact_margin_db(todo(), 99)'
+
+# A route's answers can be read and printed, but a hop shows no more than its site does.
+link='rainvault.Link { length_km: 8.0, frequency_ghz: 18.0, polarization: :vertical }'
+hop="rainvault.Hop { site, link: $link }"
+build_with "plan = rainvault.plan_route([$hop], 99.9)
+  answer = rainvault.route_availability([$hop.with_margin(plan.margins[0].decibels())])
+  Console.print(\"{plan} {answer == plan.availability} {answer.end_to_end} {answer.hops[0]}\")
+  Console.print(\"{answer.weakest_hop} {answer.outage_minutes_per_year else 0}\")" ||
+  { cat log; exit 1; }
+expect_refused not-printable "hop = $hop; Console.print(\"{hop}\")"
+expect_refused not-comparable "hop = $hop; _ = hop == hop"
+expect_refused not-public "hop = $hop; _ = hop.curve()"
