@@ -1,9 +1,9 @@
 # Notes
 
 ## Open questions about the spec
-1. **Is rule 10 about a plan's total margin, and not each hop's?** It's read that way. A wide band at
-   one hop changes how the outage is best shared, so a hop can get a step less while the total goes
-   up. Preventing that would need the ordinary band of a wide band's site, which rule 13 forbids.
+1. **Is rule 10 about a plan's total margin, and not each hop's?** It's read that way. A wide band
+   at one hop changes how the outage is best shared, so a hop can get less while the total goes up.
+   Preventing that would need the ordinary band of a wide band's site, which rule 13 forbids.
 
 ## Rules that must always hold
 1. A margin is a whole number of half-decibel steps, and is never below the exact margin.

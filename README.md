@@ -1,8 +1,8 @@
 # rainvault
 
 A Stet package that turns licensed one-minute rain-rate records into fade margins and
-availabilities for point-to-point microwave links, without giving out the records or their
-percentiles.
+availabilities for point-to-point microwave links, and for routes of several hops, without giving
+out the records or their percentiles.
 
 ## Using it
 Add it with `stet add PATH_TO_THIS_FOLDER firm/rainvault`, and put `may use files.read` below its
@@ -37,6 +37,63 @@ The demo prints one link's answers for each site in a folder. To try it on made-
     stet build demo/main.stet -o tmp/demo
     tmp/make_records tmp/records
     tmp/demo tmp/records
+
+## Routes
+A route is a list of 1 to 50 hops, numbered from 1. A hop is a link at a loaded site, and hops may
+share a site. Neither question reads any records.
+
+```stet
+import grants
+import firm/rainvault { Hop, Link }
+
+fn main() {
+  harbor = rainvault.load_site(grants.readable("records"), "harbor")
+  rainforest = rainvault.load_site(grants.readable("records"), "rainforest")
+  long = Link { length_km: 8.0, frequency_ghz: 18.0, polarization: :vertical }
+  short = Link { length_km: 3.0, frequency_ghz: 23.0, polarization: :horizontal }
+  first = Hop { site: harbor, link: long }
+  second = Hop { site: rainforest, link: short, ceiling_db: 40.0 }
+
+  answer = rainvault.route_availability([first.with_margin(17.0), second.with_margin(29.0)])
+  Console.print("{answer.end_to_end}")  // at least 99.9802%
+
+  Console.print("{rainvault.plan_route([first, second], 99.98)}")
+  // margins: 16.5 dB, 29.5 dB
+  // route: at least 99.9802%, with an outage of at most 105 minutes a year
+  // hop 1: at least 99.9923%
+  // hop 2: at least 99.9879% (weakest)
+}
+```
+
+`route_availability(hops)` says what the hops' margins give. It takes a `HopWithMargin` for each,
+which has a site, a link and a margin, and no ceiling. Print its `RouteAvailability` for a report,
+or read its parts:
+
+| Part | What it is |
+|-|-|
+| `hops` | What each hop's site answers for its link and margin. Hop 1 is `hops[0]`. |
+| `end_to_end` | 100% minus the sum of the hops' outages. It's `:below_99` if any hop is, or if the sum is over 1%. |
+| `outage_minutes_per_year` | That sum in a year of 525,960 minutes, rounded up, or none if the route is below 99%. |
+| `weakest_hop` | The number of the hop with the lowest availability, or the first on a tie. All hops below 99% tie. |
+
+**Adding the outages is cautious.** It counts as if no two hops ever faded together, though one
+storm often fades several. And since no hop is promised more than 99.999%, **a route can't be
+promised more than 100% minus 0.001% for each hop**, which is 99.997% for three hops and 99.95% for
+fifty.
+
+`plan_route(hops, target)` finds the margins that reach a target from 99% to 99.999% with the least
+total dB. On a tie it takes the highest availability, and then the smallest margin on hop 1, on hop
+2 and so on. A hop's `ceiling_db`, if it has one, is the most margin that its radios can give, and
+only its whole half-decibel steps count. The `Plan` has the `margins` and their `availability`, and
+prints as above. Fifty hops of nearly 100 dB each take about 0.3 s, and the deepest fades about 2 s.
+
+Both questions fail with the first `RouteRefusal` that applies:
+
+1. `:bad_hop_count`, for no hops or more than 50.
+2. `:bad_hop(number, reason)`, for the first hop with a bad length, else a bad frequency, else a
+   margin or ceiling that isn't a number. A negative one isn't bad, and puts that hop below 99%.
+3. `:unsupported_target`.
+4. `:out_of_reach(best)`, with the route's best availability within its ceilings.
 
 ## The records
 The folder has one file for each site, called NAME.csv. It has one column called `time` and one
@@ -119,9 +176,22 @@ so limit who can run programs where the records are.
 These proofs stop at the exact margin. They show that it's worked out from the top of the site's
 band, and not that the formulas are right.
 
+**Routes**
+- Each hop's availability is its site's answer for that link and margin, and the route's
+  availability, minutes and weakest hop follow from those as the table above says.
+- A route is never more available than its weakest hop, and raising margins never lowers its
+  availability.
+- A plan's margins are whole half-decibel steps within their ceilings. Its availability is what
+  `route_availability` gives for them, and reaches the target.
+- If any whole steps within the ceilings reach the target, there's a plan, and they don't beat it
+  on the total or on either rule for ties.
+- A route is refused only for the four reasons above, in that order. A target is out of reach
+  exactly when the ceilings themselves don't reach it, and the refusal holds what they give.
+
 **What a caller can learn**
 - Two sites whose bands have the same top hold just the same apart from their names, and give the
-  same answer or refusal to every question, whether or not either band is wide.
+  same answer or refusal to every question, whether or not either band is wide. Swapping one for the
+  other changes no answer, plan or refusal for a route.
 - Each ordinary band is at least 5 mm/h wide and at least 10% wide, and none that's over 5 mm/h is
   over 12%.
 - A bucket of 0.1 mm, 0.2 mm, 0.25 mm or 0.01 inch gets wide bands, and each of those holds at least
@@ -163,7 +233,11 @@ later needs claims of its own.
   against a plain version of P.530 at every 0.1 GHz.
 - That the answer for a band is never more hopeful than the method's answer for the site's own rate,
   and that both ends of every ordinary band get the plain version's answers for its top.
-- That a wide band never gives a smaller margin or a higher availability than the ordinary one.
+- That a wide band never gives a link a smaller margin or a higher availability than the ordinary
+  one.
+- That a wide band never gives a plan a smaller total. One of its hops can get less, since the
+  outage is then shared differently.
+- How a route's answers are printed, and how long a plan takes.
 - That every link of up to 60 km has a margin, and that none gets over 1.5 dB less than a shorter
   one.
 - That the margin for a target gives at least that target back, and that only a margin's whole steps
