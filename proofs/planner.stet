@@ -60,8 +60,15 @@ proof fn stays_best(menus: [List<Choice>], later: [Tail?], budget: Int, tail: Ta
   prove every rival: List<Choice> {
     if is_rival(menus, budget, rival) { tail is some(found) and is_as_good(found.choices, rival) }
   } by {
-    beats_rival(menus, later, budget, tail, rival)
+    if is_rival(menus, budget, rival) { beats_rival(menus, later, budget, tail, rival) }
   }
+}
+
+// This applies `is_best` to one rival, which the prover is slow to do by itself.
+proof fn beats_one(menus: [List<Choice>], budget: Int, tail: Tail?, rival: List<Choice>) {
+  require is_best(menus, budget, tail), is_rival(menus, budget, rival)
+
+  claim tail is some(found) and is_as_good(found.choices, rival)
 }
 
 // The menu has a stand-in for the rival's first choice, and `later` has a tail to follow it that's
@@ -89,12 +96,13 @@ proof fn beats_rival(
   prove total_outage(rival) == rival[0].outage + total_outage(rival[1..])
   prove total_steps(rival) == rival[0].margin.half_decibel_steps + total_steps(rival[1..])
   prove is_rival(menus[1..], budget - stand_in.outage, rival[1..])
-  prove is_best(menus[1..], budget - stand_in.outage, later[budget - stand_in.outage])
+  beats_one(menus[1..], budget - stand_in.outage, later[budget - stand_in.outage], rival[1..])
   prove rest_after(stand_in, later, budget) is some(rest) and is_as_good(rest.choices, rival[1..])
   found = tail else never
   first = found.choices[0]
   if first.outage <= rival[0].outage {
     prove is_rival(menus[1..], budget - first.outage, rival[1..])
+    beats_one(menus[1..], budget - first.outage, later[budget - first.outage], rival[1..])
   }
 
   prove total_outage(found.choices) == first.outage + total_outage(found.choices[1..])
