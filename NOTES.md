@@ -1,9 +1,12 @@
 # Notes
 
 ## Open questions about the spec
-1. **Is rule 10 about a plan's total margin, and not each hop's?** It's read that way. A wide band
-   at one hop changes how the outage is best shared, so a hop can get less while the total goes up.
-   Preventing that would need the ordinary band of a wide band's site, which rule 13 forbids.
+1. **Is it right to leave out a refused time that could hold a rain rate?** The ticket asks for
+   every time cell of 1 to 40 characters, but rule 4 forbids a rate in an error, and the cell holds
+   one if the columns are swapped (`73.25`) or a separator is wrong (`2025-01-01T00:00:00Z;73.25`).
+   Rule 4 is kept, so such a cell isn't shown. That also hides a few harmless times that can't be
+   told from those, such as `01/01/2025 00.01`. A rate that reads as part of a time, as the 12 does
+   in `2025-01-01 00:00:12`, can't be noticed, and only showing no times would rule that out.
 
 ## Rules that must always hold
 1. A margin is a whole number of half-decibel steps, and is never below the exact margin.
@@ -11,13 +14,16 @@
 3. A link whose length isn't positive or is over 60 km, or whose frequency is outside the band, is
    refused.
 4. No answer or error holds a raw rain rate or percentile, and no series of questions reveals one.
-5. No record can be read through the package, and the package never changes the records.
+   So an error doesn't show a time cell that could hold a rate.
+5. No record can be read through the package, and the package never changes the records. All that
+   an error may show of a row is the time that it was refused for.
 6. Hiding the rain rate never makes a link look more reliable than the method says it is.
 7. No answer comes from records that lack a month.
 8. For buckets of 0.1 mm, 0.2 mm, 0.25 mm and 0.01 inch, every wide band holds at least two rates
    that the gauge can record.
 9. No answer or error tells two loaded sites with the same band top apart.
 10. A wide band never gives a smaller margin or a higher availability than the ordinary band would.
+    For a plan, this is about the total margin, and not each hop's.
 11. A plan's margins are whole half-decibel steps within their ceilings, and with them the route
     reaches the target.
 12. A route is never more available than its weakest hop, and raising a hop's margin never lowers
@@ -31,6 +37,8 @@
 - P.530's `log10 (f/10)^0.8` is read as `log10((f/10)^0.8)`.
 - One bad row refuses the whole site, and leaves the other sites alone.
 - Each row's time has to be a whole number of minutes after the one before it, so a repeat is refused.
+- A refused time's 40 characters are Unicode code points, and the spaces that are dropped from its
+  ends are ASCII whitespace. A byte in it that isn't UTF-8 is shown as U+FFFD, and nothing is escaped.
 - A file is refused if most of the steps from one measured minute to the next are longer than a
   minute. Exactly half is accepted, and rows with no rate make no difference.
 - Hidden files and subfolders aren't sites.
