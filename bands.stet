@@ -32,7 +32,8 @@ type Band = Int where 0 <= it < band_count
 
 // A minute's rain in mm/h, rounded up, which never moves it to another band. The heaviest minute
 // ever reported is about 2,300, so anything above this is a fault or a code such as 9999.
-pub type Rate = Int where 0 <= it <= 2500
+pub type Rate = Int where 0 <= it <= max_rate
+pub const max_rate = 2500
 
 // 0.01% of the time is one minute in this many.
 const minutes_per_exceedance = 10_000
