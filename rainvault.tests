@@ -45,11 +45,75 @@ test "an error says where the fault is, and is the same whatever the rates are" 
     ("{rate},{rate}\n", "the time on line 4 isn't an RFC 3339 timestamp"),
     (samples.row(2, "{rate}mm"), "the rain rate on line 4 isn't a possible number of mm/h"),
     (samples.row(2, "\"{rate}"), "line 4 isn't a CSV row with one cell for each column"),
-    (samples.row(1, rate), "the time on line 4 isn't one or more whole minutes after the last"),
+    (
+      samples.row(1, rate),
+      `the time on line 4 ("2025-01-01T00:01:00.000Z") `
+        + "isn't one or more whole minutes after the last",
+    ),
     (samples.row(2, rate), "fewer than 28,800 minutes were measured in January"),
   )
   put("quay.csv", file_of([rate, rate], 2) + bad_row)
   expect "{load_error("quay")}" == "the records for the site quay are invalid: {fault}"
+}
+
+// Checks the message and the values of the error for these rows at the site harbor.
+fn expect_refusal(rows: Str, fault: Fault, message: Str) {
+  put("harbor.csv", samples.header + rows + "\n")
+  error = load_error("harbor")
+  expect error.problem == :invalid(fault)
+  expect "{error}" == "the records for the site harbor are invalid: {message}"
+}
+
+const first_row = "2025-01-01T00:00:00Z,0\n"
+
+test "a time that isn't a timestamp is shown as the file writes it" {
+  (rows, line, shown) = each(
+    ("2025-01-01T00:00:00,0", 2, "2025-01-01T00:00:00"),
+    ("{first_row}01/01/2025 00:01,0", 3, "01/01/2025 00:01"),
+    (`" 2025-02-30T00:00:00Z ",0`, 2, "2025-02-30T00:00:00Z"),
+    ("{first_row}time,rate_mm_h", 3, "time"),
+    ("the first of January at midnight exactly,0", 2, "the first of January at midnight exactly"),
+    (" {"é".repeat(40)}\t,0", 2, "é".repeat(40)),
+    (`"noon,  ""local""",0`, 2, `noon,  "local"`),
+    ("1735689600,73.25", 2, "1735689600"),
+  )
+  message = "the time on line {line} (\"{shown}\") isn't an RFC 3339 timestamp"
+  expect_refusal(rows, :bad_time(line, shown), message)
+}
+
+test "a time that's out of step is shown in its own zone" {
+  shown = "2025-01-01T01:00:00+01:00"
+  message = "the time on line 3 (\"{shown}\") isn't one or more whole minutes after the last"
+  expect_refusal("{first_row}{shown},0", :out_of_step(3, shown), message)
+}
+
+test "a time that's empty or over 40 characters isn't shown" {
+  cell = each("the second of January at midnight exactly", "", `"  "`)
+  expect_refusal("{cell},0", :bad_time(2, none), "the time on line 2 isn't an RFC 3339 timestamp")
+}
+
+test "a long time that's out of step isn't shown either" {
+  rows = "{first_row}2025-01-01T00:00:00.{"0".repeat(20)}Z,0"
+  message = "the time on line 3 isn't one or more whole minutes after the last"
+  expect_refusal(rows, :out_of_step(3, none), message)
+}
+
+test "a bad rate's error shows no time" {
+  message = "the rain rate on line 2 isn't a possible number of mm/h"
+  expect_refusal("2025-01-01T00:00:00Z,NA", :bad_rate(2), message)
+}
+
+test "a rate in the time's cell isn't shown" {
+  rate = each("0", "73.25", "118", "2500")
+  row = each(
+    "{rate},2025-01-01T00:00:00Z",
+    "{rate} mm/h,2025-01-01T00:00:00Z",
+    "2025-01-01T00:00:00Z;{rate.cut('.').0},25",
+    "2025-01-01T00:00:00Z\t{rate},",
+    "\"2025-01-01T00:00:00Z,{rate}\",",
+    "{rate}2025-01-01T00:00:00Z,0",
+  )
+  expect_refusal(row, :bad_time(2, none), "the time on line 2 isn't an RFC 3339 timestamp")
 }
 
 test "an error about a whole file is the same whatever the rates are" {

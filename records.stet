@@ -4,14 +4,15 @@ import csv
 import time
 import ./bands { Climate, Rate }
 import ./series { Minute, Series }
+import ./time_cell { shown_time }
 
-// A fault gives a line number or a month at most. Never add a cell's text or value, which is
-// licensed.
+// A fault gives a line number, a month or a time that `shown_time` has passed. Never add any
+// other text or value from a cell, since it could be a licensed rate.
 pub type Fault =
   | not_csv(line: Int)
   | missing_column
-  | bad_time(line: Int)
-  | out_of_step(line: Int)
+  | bad_time(line: Int, time: Text?)
+  | out_of_step(line: Int, time: Text?)
   | bad_rate(line: Int)
   | not_every_minute
   | short_month(time.Month)
@@ -23,14 +24,22 @@ Fault is Shown {
       :not_csv(line) => "line {line} isn't a CSV row with one cell for each column"
       :missing_column =>
         "the first line has to name the columns {time_column} and {rate_column}, once each"
-      :bad_time(line) => "the time on line {line} isn't an RFC 3339 timestamp"
-      :out_of_step(line) => "the time on line {line} isn't one or more whole minutes after the last"
+      :bad_time(line, shown) => "{time_on(line, shown)} isn't an RFC 3339 timestamp"
+      :out_of_step(line, shown) =>
+        "{time_on(line, shown)} isn't one or more whole minutes after the last"
       :bad_rate(line) => "the rain rate on line {line} isn't a possible number of mm/h"
       :not_every_minute => "most rates are more than a minute apart"
       :short_month(month) => "fewer than {series.min_minutes_per_month.with_commas()} minutes "
         + "were measured in {time.month_names[month - 1]}"
       :no_light_rain => "the records hold no light rain"
     }
+  }
+}
+
+fn time_on(line: Int, shown: Text?) -> Text {
+  match shown {
+    some(text) => "the time on line {line} (\"{text}\")"
+    none => "the time on line {line}"
   }
 }
 
@@ -156,8 +165,8 @@ fn read_minute(rows: csv.LineReader, earlier: Series) -> Minute fails Fault {
 
   line = rows.line
   time_cell = only_cell(rows, time_column) else fail :missing_column
-  start = time.parse(time_cell.trim()) else fail :bad_time(line)
-  if not earlier.is_in_step(start) { fail :out_of_step(line) }
+  start = time.parse(time_cell.trim()) else fail :bad_time(line, shown_time(time_cell))
+  if not earlier.is_in_step(start) { fail :out_of_step(line, shown_time(time_cell)) }
 
   rate_cell = (only_cell(rows, rate_column) else fail :missing_column).trim()
   if rate_cell.is_empty() { return Minute { time: start, rate: none } }
@@ -188,8 +197,8 @@ spec fn is_possible_rate(cell: Str) -> Bool {
 spec fn fault_in(rows: csv.LineReader, earlier: [Minute]) -> Fault? {
   if rows.names.count(name => name == "time") != 1 { return :missing_column }
   time_cell = rows.get("time") else return :missing_column
-  start = time.parse(time_cell.trim()) else return :bad_time(rows.line)
-  if not series.can_follow(earlier, start) { return :out_of_step(rows.line) }
+  start = time.parse(time_cell.trim()) else return :bad_time(rows.line, shown_time(time_cell))
+  if not series.can_follow(earlier, start) { return :out_of_step(rows.line, shown_time(time_cell)) }
   if rows.names.count(name => name == "rate_mm_h") != 1 { return :missing_column }
   rate_cell = rows.get("rate_mm_h") else return :missing_column
   if rate_cell.trim().is_empty() or is_possible_rate(rate_cell.trim()) {

@@ -92,7 +92,7 @@ test "an impossible rate is refused by its line" {
 
 test "a repeated, earlier or partial minute is refused" {
   next = each(row(5, "0"), row(4, "0"), row(6, "0").replace(":00.000Z", ":30.000Z"))
-  expect read(header + row(5, "0") + next) fails :out_of_step(3)
+  expect read(header + row(5, "0") + next) fails :out_of_step(3, next.trim_suffix(",0\n"))
 }
 
 test "five-minute records are refused" {
@@ -140,8 +140,8 @@ test "a file is refused as soon as most of its steps are longer than a minute" {
 }
 
 test "a row with no rate still has to be in step" {
-  expect read(header + row(5, "") + row(5, "0")) fails :out_of_step(3)
-  expect read(header + row(5, "0") + row(5, "")) fails :out_of_step(3)
+  expect read(header + row(5, "") + row(5, "0")) fails :out_of_step(3, samples.time_of(5))
+  expect read(header + row(5, "0") + row(5, "")) fails :out_of_step(3, samples.time_of(5))
 }
 
 test "the columns are found by name" {
@@ -193,7 +193,10 @@ test "a file with two columns of times or of rates is refused" {
 
 test "a byte that isn't UTF-8 is never dropped from a time or a rate" {
   bad = [u8(each(0x80, 0xb0, 0xe2, 0xff))]
-  expect read(concat([header, bad, row(0, "1")])) fails :bad_time(2)
+  expect read(concat([header, bad, row(0, "1")])) fails :bad_time(
+    2,
+    "\u{fffd}" + samples.time_of(0),
+  )
   expect read(concat([header, samples.time_of(0), ",", each("", "1"), bad])) fails :bad_rate(2)
 }
 
@@ -226,8 +229,10 @@ type ChunkSize = Int where 1 <= it <= 5_000
 fn plain_top(late_rows: [LateRow]) -> Int fails Fault {
   // Of the earlier minutes, only the heaviest 37 can matter.
   var measured = List.filled(35, 250_000) + [100, 0], minutes = 359_998
+  var minute = 9_997
   for index, late in late_rows {
-    if late.step == 0 { fail :out_of_step(10_000 + index) }
+    minute += late.step
+    if late.step == 0 { fail :out_of_step(10_000 + index, samples.time_of(minute)) }
     hundredths = late.hundredths else continue
     if not (0 <= hundredths <= 250_000) { fail :bad_rate(10_000 + index) }
     measured.push(hundredths)
@@ -258,7 +263,7 @@ test "a file gets the band or the fault that a plain reading gives" (
 
 test "a file of another shape is refused" {
   expect read(each("time,rain\n", "when,rate_mm_h\n") + row(0, "1")) fails :missing_column
-  expect read(header + "\nyesterday,1\n") fails :bad_time(3)
+  expect read(header + "\nyesterday,1\n") fails :bad_time(3, "yesterday")
   expect read(header + row(0, each("1,5", `"1`))) fails :not_csv(2)
 }
 

@@ -5,6 +5,15 @@ import time
 import unicode
 import ./bands
 
+const max_shown_chars = 40
+
+// Returns the cell as an error shows it, or none if it's not to be shown.
+pub fn shown_time(cell: Str) -> Text? {
+  text = cell.trim()
+  if text.is_empty() or text.char_count() > max_shown_chars or could_hold_rate(text) { return none }
+  text
+}
+
 // In a layout, # is a digit, n is one or two digits, * is any number of them, m is a month's name
 // and z is an offset such as +01 or -0500. Anything else stands for itself.
 const date_layouts: List<Text> = [
@@ -26,7 +35,7 @@ const letters = ascii_set_where(c => c.is_letter())
 
 // Whether the cell has a number that's neither part of a date or a time of day, nor too large for a
 // rate, as a Unix time is.
-pub fn could_hold_rate(cell: Str) -> Bool {
+fn could_hold_rate(cell: Str) -> Bool {
   if cell.to_float() is some(mm_h) and 0.0 <= mm_h <= F64(bands.max_rate) { return true }
 
   // A person can read a rate in another script's digits, which no layout has.

@@ -80,3 +80,19 @@ type Hundredths = Int where 0 <= it <= 250_000
 test "a rate is noticed among any other words" (before: Text, rate: Hundredths, after: Text) {
   expect could_hold_rate("{before};{(F64(rate) / 100.0).to_fixed(2)};{after}")
 }
+
+type Day = Int where -719_000 <= it <= 2_932_000
+type Second = Int where 0 <= it < 86_400
+
+test "every timestamp is shown, in any zone" (day: Day, second: Second) {
+  local = time.format(Moment.from_seconds(86_400 * day + second)).trim_suffix(".000Z")
+  for fraction in ["", ".5", ".123456789"] {
+    for zone in ["Z", "+00:00", "-03:30", "+23:59"] {
+      stamp = local + fraction + zone
+      for cell in [stamp, stamp.lower_ascii(), stamp.replace("T", " ")] {
+        expect time.parse(cell) is not none
+        expect shown_time(cell) == cell
+      }
+    }
+  }
+}

@@ -41,6 +41,13 @@ expect_refused not-printable 'Console.print("{site}")'
 expect_refused not-comparable '_ = site == site'
 expect_refused not-public '_ = site.exact_margin_db(todo(), 99)'
 
+# A refused time can be read from the error, as its line can.
+build_with '_ = rainvault.load_site(grants.readable("records"), site.name) catch e {
+    if e.problem is :invalid(:bad_time(line, some(time)) | :out_of_step(line, some(time))) {
+      Console.print("{line} {time}")
+    }
+  }' || { cat log; exit 1; }
+
 # A route's answers can be read and printed, but a hop shows no more than its site does.
 link='rainvault.Link { length_km: 8.0, frequency_ghz: 18.0, polarization: :vertical }'
 hop="rainvault.Hop { site, link: $link }"
