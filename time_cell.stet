@@ -89,11 +89,11 @@ fn month_size(text: [u8]) -> Size? {
   if is_month { word.size } else { none }
 }
 
-// No zone is more than 14 hours from UTC.
+// The hours go up to 23, as they do for `time.parse`.
 fn offset_size(text: [u8]) -> Size? {
   ['+' | '-', ..] = text else return none
   offset = text[1..text.skip(1, digits)]
   if offset.size is not (1 | 2 | 4) { return none }
   hours = try offset.first_items(2).to_int()
-  if hours <= 14 { 1 + offset.size } else { none }
+  if hours <= 23 { 1 + offset.size } else { none }
 }

@@ -65,7 +65,7 @@ test "a rate that has run into a timestamp is noticed" {
 }
 
 test "a rate isn't taken for seconds, an offset or part of a date" {
-  expect could_hold_rate("2025-01-01T00:00:00" + each("12", "12.4", "-15", "+118", "+1.5", ":12"))
+  expect could_hold_rate("2025-01-01T00:00:00" + each("12", "12.4", "-24", "+118", "+1.5", ":12"))
   expect could_hold_rate(each("2025-01-01 12", "12 mmh 2025", "12.4/25", "12.4 Jan 2025"))
 }
 
@@ -87,7 +87,7 @@ type Second = Int where 0 <= it < 86_400
 test "every timestamp is shown, in any zone" (day: Day, second: Second) {
   local = time.format(Moment.from_seconds(86_400 * day + second)).trim_suffix(".000Z")
   for fraction in ["", ".5", ".123456789"] {
-    for zone in ["Z", "+00:00", "-03:30", "+23:59"] {
+    for zone in ["Z", "+00:00", "-03:30", "+23:59", "-23", "+2359"] {
       stamp = local + fraction + zone
       for cell in [stamp, stamp.lower_ascii(), stamp.replace("T", " ")] {
         expect time.parse(cell) is not none
