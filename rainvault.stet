@@ -210,6 +210,8 @@ pub fn load_site(folder: grants.Readable, name: Str) -> Site fails LoadError use
     }
   }
 
+  claim if fails error and error.problem is :invalid(fault) { not records.shows_rate(fault) }
+
   if not is_site_name(name) { fail LoadError { site: name, problem: :unknown_site } }
   read_site(folder, name) catch e {
     problem: LoadProblem = match e {

@@ -9,9 +9,22 @@ const max_shown_chars = 40
 
 // Returns the cell as an error shows it, or none if it's not to be shown.
 pub fn shown_time(cell: Str) -> Text? {
+  // What's shown is the cell itself, which has 1 to 40 characters and isn't a rate.
+  claim if result is some(shown) {
+    shown == cell.trim() and 1 <= shown.char_count() <= 40 and not is_possible_rate(shown)
+  }
+
+  claim if 1 <= cell.trim().char_count() <= 40 and not could_hold_rate(cell.trim()) {
+    result is not none
+  }
+
   text = cell.trim()
   if text.is_empty() or text.char_count() > max_shown_chars or could_hold_rate(text) { return none }
   text
+}
+
+pub spec fn is_possible_rate(cell: Str) -> Bool {
+  cell.to_float() is some(mm_h) and 0.0 <= mm_h <= 2500.0
 }
 
 // In a layout, # is a digit, n is one or two digits, * is any number of them, m is a month's name
@@ -36,6 +49,8 @@ const letters = ascii_set_where(c => c.is_letter())
 // Whether the cell has a number that's neither part of a date or a time of day, nor too large for a
 // rate, as a Unix time is.
 fn could_hold_rate(cell: Str) -> Bool {
+  claim if is_possible_rate(cell) { result }
+
   if cell.to_float() is some(mm_h) and 0.0 <= mm_h <= F64(bands.max_rate) { return true }
 
   // A person can read a rate in another script's digits, which no layout has.
@@ -44,7 +59,7 @@ fn could_hold_rate(cell: Str) -> Bool {
   var rest: [u8] = cell.bytes
   while not rest.is_empty() {
     number = rest[..rest.skip(0, digits_and_point)]
-    if layouts.filter_map(layout => size_at_start(rest, layout)).max() is some(size) {
+    if longest_layout_size(rest) is some(size) {
       rest = rest[size..]
     } else if number.any(byte => byte.is_digit()) {
       if not is_too_large_for_rate(number) { return true }
@@ -61,9 +76,17 @@ fn is_too_large_for_rate(number: [u8]) -> Bool {
   number.to_float() is some(mm_h) and mm_h > F64(bands.max_rate)
 }
 
+fn longest_layout_size(text: [u8]) -> Size? {
+  claim if result is some(size) { size <= text.size }
+
+  layouts.filter_map(layout => size_at_start(text, layout)).max()
+}
+
 // How much of the text's start has this layout. It's none if more digits follow, since they could
 // be a rate that lost its separator.
 fn size_at_start(text: [u8], layout: Str) -> Size? {
+  claim if result is some(size) { size <= text.size }
+
   var size = 0
   for symbol in layout.bytes { size += try symbol_size(text[size..], symbol) }
   if text.get(size) is some(next) and next.is_digit() { none } else { size }
