@@ -29,17 +29,19 @@ pub spec fn is_possible_rate(cell: Str) -> Bool {
 
 // In a layout, # is a digit, n is one or two digits, * is any number of them, m is a month's name
 // and z is an offset such as +01 or -0500. Anything else stands for itself.
-const date_layouts: List<Text> = [
+type Layout = Text where it.size > 0
+
+const date_layouts: List<Layout> = [
   "####-n-n", "n-n-####", "n-n-n",
   "####/n/n", "n/n/####", "n/n/n",
   "####.n.n", "n.n.####", "n.n.n",
   "n m ####", "n-m-####", "n-m-n", "nm####", "####-m-n", "m n ####", "m n, ####",
 ]
 
-const clock_layouts: List<Text> = ["n:n", "n:n:n", "n:n:n.*", "T####", "T######", "T######.*"]
+const clock_layouts: List<Layout> = ["n:n", "n:n:n", "n:n:n.*", "T####", "T######", "T######.*"]
 const zone_layouts: List<Text> = ["", "z", " z", "+n:n", "-n:n", " +n:n", " -n:n", " UTCz", " GMTz"]
 
-const layouts: List<Text> =
+const layouts: List<Layout> =
   date_layouts + clock_layouts.flat_map(clock => zone_layouts.map(zone => clock + zone))
 
 const digits = ascii_set("0123456789")
@@ -50,6 +52,7 @@ const letters = ascii_set_where(c => c.is_letter())
 // rate, as a Unix time is.
 fn could_hold_rate(cell: Str) -> Bool {
   claim if is_possible_rate(cell) { result }
+  claim terminates
 
   if cell.to_float() is some(mm_h) and 0.0 <= mm_h <= F64(bands.max_rate) { return true }
 
@@ -58,6 +61,8 @@ fn could_hold_rate(cell: Str) -> Bool {
 
   var rest: [u8] = cell.bytes
   while not rest.is_empty() {
+    decreases rest.size
+
     number = rest[..rest.skip(0, digits_and_point)]
     if longest_layout_size(rest) is some(size) {
       rest = rest[size..]
@@ -77,15 +82,15 @@ fn is_too_large_for_rate(number: [u8]) -> Bool {
 }
 
 fn longest_layout_size(text: [u8]) -> Size? {
-  claim if result is some(size) { size <= text.size }
+  claim if result is some(size) { 1 <= size <= text.size }
 
   layouts.filter_map(layout => size_at_start(text, layout)).max()
 }
 
 // How much of the text's start has this layout. It's none if more digits follow, since they could
 // be a rate that lost its separator.
-fn size_at_start(text: [u8], layout: Str) -> Size? {
-  claim if result is some(size) { size <= text.size }
+fn size_at_start(text: [u8], layout: Layout) -> Size? {
+  claim if result is some(size) { 1 <= size <= text.size }
 
   var size = 0
   for symbol in layout.bytes { size += try symbol_size(text[size..], symbol) }
