@@ -108,6 +108,19 @@ There's one row for each minute, in order, dry minutes included. Each row is one
 has to close on the line where it opens. A rate is from 0 to 2,500 mm/h. A minute with no row or no
 rate wasn't measured, and isn't counted.
 
+If a row's time is refused, the error shows it as the file writes it, without the CSV's quotes or
+spaces at either end:
+
+    the records for the site harbor are invalid: the time on line 2 ("2025-01-01T00:00:00") isn't an RFC 3339 timestamp
+
+That error's `problem` is `:invalid(:bad_time(line, time))`. For a time that isn't one or more whole
+minutes after the last, it's `:invalid(:out_of_step(line, time))`. The time is none, and the message
+gives just the line, if the cell is empty, is longer than 40 characters or **could hold a rain
+rate**, as it does when the columns are swapped. That's any cell with a number up to 2,500 that
+isn't part of a date or a time of day in a usual layout, such as `73.25` or
+`2025-01-01T00:00:00Z;12`. A rate that reads as part of a time, as the 12 would in
+`2025-01-01 00:00:12`, can't be noticed.
+
 A site needs at least 28,800 measured minutes (20 days) in each of the twelve calendar months.
 Months go by UTC, and the same month of different years adds up. Otherwise it's refused, and the
 error names the first month that falls short, counting from January. All measured minutes count
@@ -197,8 +210,11 @@ band, and not that the formulas are right.
 - A bucket of 0.1 mm, 0.2 mm, 0.25 mm or 0.01 inch gets wide bands, and each of those holds at least
   two rates that it can record. For the last two, the lowest band's are 0 and one tip.
 - A `LoadError` holds only the name that was asked for and a reason. For a bad row that's the row's
-  line number and its fault, which depends on whether the rate is a possible one, and not otherwise
-  on its value. A refusal for no light rain tells just that.
+  line number and its fault, which depends on whether the rate's cell holds a possible one, and not
+  otherwise on its value. A refusal for no light rain tells just that.
+- A time that an error shows is that row's time cell, trimmed, and has 1 to 40 characters. It's
+  never just a number from 0 to 2,500, which is checked each time. Noticing a rate beside other text
+  in the cell is only tested.
 - No file or question causes a panic, short of overflowing a count of minutes or running out of
   stack or memory.
 
@@ -243,4 +259,6 @@ later needs claims of its own.
 - That the margin for a target gives at least that target back, and that only a margin's whole steps
   count.
 - Reading whole files, against a plain reading of generated ones, and up to twenty years of minutes.
+- That a refused time is shown if it's a timestamp or has a usual layout, and isn't if there's a
+  rate beside it.
 - Which files `site_names` lists, and that no error's text quotes a rate.
