@@ -46,6 +46,8 @@ build_with '_ = rainvault.load_site(grants.readable("records"), site.name) catch
     if e.problem is :invalid(:bad_time(line, some(time)) | :out_of_step(line, some(time))) {
       Console.print("{line} {time}")
     }
+
+    return
   }' || { cat log; exit 1; }
 
 # A route's answers can be read and printed, but a hop shows no more than its site does.
