@@ -183,11 +183,11 @@ so limit who can run programs where the records are.
   enough for 0.0001% more, unless the answer is already 99.999%. The answer is `:below_99` only if
   the margin isn't enough for 99%.
 - A length that isn't positive, or is over 60 km, is refused as a bad length. A frequency outside
-  the band is refused too. The only other questions that are refused have a target out of range, a
-  margin that isn't a number, or an exact margin that isn't from 0 to 10^12 dB.
+  1 to 100 GHz is refused too. The only other questions that are refused have a target out of range,
+  a margin that isn't a number, or an exact margin that isn't from 0 to 10^12 dB.
 
-These proofs stop at the exact margin. They show that it's worked out from the top of the site's
-band, and not that the formulas are right.
+The exact margin is proved to be worked out from the top of the site's band. That the formulas are
+right, and that they cover every lighter rain too, is only tested.
 
 **Routes**
 - Each hop's availability is its site's answer for that link and margin, and the route's
@@ -196,29 +196,30 @@ band, and not that the formulas are right.
   availability.
 - A plan's margins are whole half-decibel steps within their ceilings. Its availability is what
   `route_availability` gives for them, and reaches the target.
-- If any whole steps within the ceilings reach the target, there's a plan, and they don't beat it
-  on the total or on either rule for ties.
+- If any margins in whole steps within the ceilings reach the target, there's a plan. No such
+  margins have a smaller total than the plan's, or beat it by the rules for ties.
 - A route is refused only for the four reasons above, in that order. A target is out of reach
-  exactly when the ceilings themselves don't reach it, and the refusal holds what they give.
+  exactly when the ceilings themselves don't reach it, and the refusal holds their availability.
 
 **What a caller can learn**
-- Two sites whose bands have the same top hold just the same apart from their names, and give the
-  same answer or refusal to every question, whether or not either band is wide. Swapping one for the
-  other changes no answer, plan or refusal for a route.
-- Each ordinary band is at least 5 mm/h wide and at least 10% wide, and none that's over 5 mm/h is
-  over 12%.
-- A bucket of 0.1 mm, 0.2 mm, 0.25 mm or 0.01 inch gets wide bands, and each of those holds at least
-  two rates that it can record. For the last two, the lowest band's are 0 and one tip.
-- A `LoadError` holds only the name that was asked for and a reason. For a bad row that's the row's
-  line number and its fault, which depends on whether the rate's cell holds a possible one, and not
-  otherwise on its value. A refusal for no light rain tells just that.
-- A time that an error shows is that row's time cell, trimmed, and has 1 to 40 characters. It's
-  never just a number from 0 to 2,500, which is checked each time. Noticing a rate beside other text
-  in the cell is only tested.
-- No file or question causes a panic, short of overflowing a count of minutes or running out of
-  stack or memory.
+- Two loaded sites whose bands have the same top differ only in their names, even if just one band
+  is wide. They get the same answer or refusal to every question, alone or in a route.
+- Each ordinary band is at least 5 mm/h wide and at least 10% wide. It's either just 5 mm/h wide or
+  at most 12% wide.
+- A bucket of 0.1 mm, 0.2 mm, 0.25 mm or 0.01 inch gets a wide band, as long as none of its rain is
+  lighter than one tip. That band holds at least two rates that the bucket can record. But for
+  0.25 mm and 0.01 inch, the lowest band's two are 0 and one tip, so **a caller who knows the gauge
+  can tell that a rainy site in that band has a 0.01% rate of one tip**.
+- A `LoadError` holds only the name that was asked for and a reason. For a bad row, that's its line
+  number, what's wrong with it and perhaps its time. All that it tells of the rate's cell is whether
+  that's a bad one. A refusal for no light rain tells just that.
+- A time that an error shows is that row's time cell, trimmed, and has 1 to 40 characters. Each one
+  is checked before it's shown, so it's never just a number from 0 to 2,500. Noticing a rate beside
+  other text in the cell is only tested.
+- No question causes a panic, short of running out of stack or memory. Nor does reading a file's
+  rows. That counting their minutes and listing the sites never panic is only tested.
 
-They say nothing of how long a call takes, or of the text that an answer or an error is printed as.
+These proofs say nothing of how long a call takes, or of how an answer or an error is printed.
 
 **The records**
 - `load_site` reads NAME.csv once, and no other file. It succeeds only if the read reached the end
@@ -235,10 +236,9 @@ They say nothing of how long a call takes, or of the text that an answer or an e
   exactly when no minute is above 0 and at most 2 mm/h. A wide band's top is never below the top of
   the ordinary band for the same rate.
 
-These proofs show that each chunk of the file is passed on whole, a line at a time and decoded as
-UTF-8, to Stet's CSV library, and they take up again at the rows that it returns. That those are the
-file's rows, that other columns make no difference, and that nothing is fed in between the chunks,
-is only tested.
+Stet's CSV library splits the file into rows and cells, and these proofs are about the rows that it
+returns. It's proved to be given all of the file. That it's given nothing else, that its rows and
+line numbers are the file's, and that other columns make no difference, is only tested.
 
 The compiler also checks that a caller can't read, print or compare what's inside a `Site`, that
 `load_site` only reads, and that `site_names` only lists the folder. A public function that's added
