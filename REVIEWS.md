@@ -1,5 +1,69 @@
 # Reviews
 
+## 2027-01-07, at 52bbf1d
+**One bug found.** This review looked where the one below didn't.
+
+### Bug: a program that calls `plan_route` can't be released
+**Input.** In an empty folder, write `stet 55` in package.stet, and run
+`stet add PATH_TO_THIS_FOLDER firm/rainvault`. Add the grants that README.md asks for, so that
+package.stet ends:
+
+      may use files.read
+
+    limits src/main.stet
+      may read records
+
+Copy README.md's example under "Routes" to src/main.stet, unchanged, and run `stet release`.
+
+**The right answer** is a release in out/. SPEC.md asks for a package that planning tools import,
+this is README.md's own example, and `stet release` is how a Stet program is shipped.
+
+**What it did.** After about 25 s it exited with 1, and built nothing:
+
+    deps/firm.rainvault/proofs/planner.stet:71: not proved: no proof was found. The search reached its limit at the end of the function.
+      It couldn't prove `tail is some(_)`.
+      4 more claims are held up by this one, with no other problem found so far: deps/firm.rainvault/planner.stet:93, 95, 160, 161.
+    ...
+    release: FAILED: the claim at deps/firm.rainvault/proofs/planner.stet:71 isn't proved.
+
+- It failed every time: with two empty caches, with `--fresh`, `--thorough` or `--no-tests`, and
+  with a plan for just one hop. The caller's `stet prove --thorough` stops at the same line.
+- Callers of each of the other functions are released.
+- The same caller's `stet build` works and gives a plan. Its `stet prove deps` passes, as does
+  `stet release` of the package itself, and the caller's release still fails afterwards.
+
+### What else was tried
+All of this behaved as documented.
+
+- 300 routes of 4 to 50 hops, with repeated hops and ceilings. Each printed plan or refusal matches
+  a separate planner's, given the package's answers for single links.
+- Every band top, at each 0.5 GHz and 0.25 km. No path gets over 1.5 dB less than a shorter one.
+- 60,000 files with damaged rows, before and after the last ticket. Each got the same reason and
+  line. Two errors showed a rate that had run into its time, which is case 6 below.
+- About 50 files as suppliers might write them: exports in the style of pandas and R, summer time,
+  titles, totals, rows of units, 200 other columns, UTF-16 and gzip.
+- Loads on several tasks and cores at once, loads that a deadline cut short, and grants that limit
+  names or sizes. None gave an answer from part of a file.
+- The 79 tests that can run as JavaScript and as Wasm.
+
+### For the owner to decide
+These go with the nine below, and use the same link and year.
+
+10. **A gauge that fails in a storm gives too small a margin, with no warning.** An hour at 80 mm/h
+    in July needs 31.5 dB. With that hour's rates blank, or July's first eleven days, it's 3.5 dB.
+    The input is extreme, but storms are when gauges lose power, and a third of each month may be
+    missing. A `Site` doesn't say how much was. Should it?
+11. **A month of zeros passes for a measured month.** With all of July blank, that site is refused.
+    With all of July 0, as a blocked gauge or a supplier who fills gaps would write it, it gets
+    3.5 dB. A month can really be dry, but README.md's warnings don't name this case.
+12. **`with_margin` ignores the hop's ceiling.** At a 36 mm/h site, a hop with a ceiling of 17 dB
+    and `with_margin(25.0)` is reported as at least 99.997%. Its radios can give only 99.9902%.
+13. **A quote in an ignored column refuses the site.** One note of `8" bucket` or `said "ok"`, not
+    itself in quotes, gets "isn't a CSV row with one cell for each column". That's strict CSV, but
+    the message doesn't mention the quote, and the planner often can't open the file.
+14. **The demo stops at the first refused site.** With a bad bay.csv beside a good harbor.csv, it
+    prints bay's error and nothing for harbor. Tools that copy its loop will do the same.
+
 ## 2027-01-07, at 012e382
 **No bug found.**
 
