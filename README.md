@@ -262,3 +262,4 @@ later needs claims of its own.
 - That a refused time is shown if it's a timestamp or has a usual layout, and isn't if there's a
   rate beside it.
 - Which files `site_names` lists, and that no error's text quotes a rate.
+- That a tool can be released, whichever of the package's calls it uses.

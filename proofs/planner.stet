@@ -51,7 +51,7 @@ spec fn is_best_step(menu: [Choice], later: [Tail?], budget: Int, tail: Tail?) -
 }
 
 proof fn stays_best(menus: [List<Choice>], later: [Tail?], budget: Int, tail: Tail?) {
-  require menus.size > 0, 0 <= budget < later.size
+  require 0 < menus.size <= max_hops, 0 <= budget < later.size
   require every left in 0..later.size { is_best(menus[1..], left, later[left]) }
   require is_best_step(menus[0], later, budget, tail)
 
@@ -66,6 +66,8 @@ proof fn stays_best(menus: [List<Choice>], later: [Tail?], budget: Int, tail: Ta
 
 // This applies `is_best` to one rival, which the prover is slow to do by itself.
 proof fn beats_one(menus: [List<Choice>], budget: Int, tail: Tail?, rival: List<Choice>) {
+  // A lemma's lists can have any size, but `is_best` is only about those that code can hold.
+  require menus.size <= max_hops
   require is_best(menus, budget, tail), is_rival(menus, budget, rival)
 
   claim tail is some(found) and is_as_good(found.choices, rival)
@@ -80,7 +82,7 @@ proof fn beats_rival(
   tail: Tail?,
   rival: [Choice],
 ) {
-  require menus.size > 0, 0 <= budget < later.size
+  require 0 < menus.size <= max_hops, 0 <= budget < later.size
   require every left in 0..later.size { is_best(menus[1..], left, later[left]) }
   require is_best_step(menus[0], later, budget, tail)
   require is_rival(menus, budget, rival)
