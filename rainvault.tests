@@ -177,6 +177,43 @@ test "a month needs 28,800 minutes, which go by UTC and add up over the years" {
   expect lacks("February", one_short + "2026-02-28T23:30:00-01:00,0\n")
 }
 
+// The usual year, in which only every fifth minute is measured for this many steps from 1 March.
+fn with_five_minute_steps(steps: Int, has_blank_rows: Bool) -> Text {
+  var text = ""
+  for index, line in stormy_year("1", "80").lines() {
+    minute = index - 1
+    if minute % 5 == 0 or not (start_of(3) < minute < start_of(3) + 5 * steps) {
+      text.add("{line}\n")
+    } else if has_blank_rows {
+      text.add(samples.row(minute, ""))
+    }
+  }
+
+  text
+}
+
+fn expect_long_stretch(text: Str, line: Int) {
+  expect "{error_from(text)}"
+    == "the records for the site quay are invalid: "
+      + "the rates are more than a minute apart for a long stretch from line {line}"
+}
+
+test "60 long steps in a row are refused, and 59 aren't" {
+  has_blank_rows = each(false, true)
+  expect usual_margin_db(with_five_minute_steps(59, has_blank_rows)) == 31.5
+  expect_long_stretch(with_five_minute_steps(60, has_blank_rows), 84_962)
+}
+
+test "a year of five-minute records is refused, even after one of one-minute records" {
+  var next_year = ""
+  for minute in 0..samples.minutes_per_year by 5 {
+    next_year.add(samples.row(samples.minutes_per_year + minute, "0"))
+  }
+
+  expect_long_stretch(stormy_year("1", "80") + next_year, 525_602)
+  expect error_from(samples.header + next_year).problem == :invalid(:not_every_minute)
+}
+
 fn link_of(length_km: F64, frequency_ghz: F64 = 20.0) -> Link {
   Link { length_km, frequency_ghz, polarization: :horizontal }
 }
