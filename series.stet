@@ -65,6 +65,25 @@ pub spec fn is_mostly_gaps(minutes: [Minute]) -> Bool {
   times.size > 1 and 2 * gap_count(times) > times.size - 1
 }
 
+spec fn measured(minutes: [Minute]) -> [Minute] {
+  minutes.filter(minute => minute.rate is not none)
+}
+
+// Whether the row after this one comes more than a minute later.
+spec fn is_long_step(rows: [Minute], at: Int) -> Bool {
+  0 <= at < rows.size - 1 and rows[at + 1].time.micros() - rows[at].time.micros() > 60_000_000
+}
+
+spec fn starts_long_stretch(rows: [Minute], start: Int) -> Bool {
+  every at in start..start + 60 { is_long_step(rows, at) }
+}
+
+// Whether 60 steps in a row, from one measured minute to the next, are each longer than a minute.
+pub spec fn has_long_stretch(minutes: [Minute]) -> Bool {
+  rows = measured(minutes)
+  any start in 0..rows.size { starts_long_stretch(rows, start) }
+}
+
 // How many minutes were measured in this month of any year, by UTC.
 spec fn measured_in(minutes: [Minute], month: Int) -> Int {
   minutes.count(minute => minute.rate is not none and time.date(minute.time).month == month)
@@ -81,7 +100,10 @@ pub spec fn is_first_short_month(minutes: [Minute], month: Month) -> Bool {
 }
 
 pub spec fn is_usable(minutes: [Minute]) -> Bool {
-  is_in_order(minutes) and not is_mostly_gaps(minutes) and has_every_month(minutes)
+  is_in_order(minutes)
+    and not is_mostly_gaps(minutes)
+    and not has_long_stretch(minutes)
+    and has_every_month(minutes)
 }
 
 pub fn Series.new() -> Series {
