@@ -18,7 +18,8 @@
 5. No record can be read through the package, and the package never changes the records. All that
    an error may show of a row is the time that it was refused for.
 6. Hiding the rain rate never makes a link look more reliable than the method says it is.
-7. No answer comes from records that lack a month.
+7. No answer comes from records that lack a month, or that have 60 steps in a row, from one measured
+   minute to the next, that are each longer than a minute.
 8. For buckets of 0.1 mm, 0.2 mm, 0.25 mm and 0.01 inch, every wide band holds at least two rates
    that the gauge can record.
 9. No answer or error tells two loaded sites with the same band top apart.
@@ -41,6 +42,7 @@
   ends are ASCII whitespace. A byte in it that isn't UTF-8 is shown as U+FFFD, and nothing is escaped.
 - A file is refused if most of the steps from one measured minute to the next are longer than a
   minute. Exactly half is accepted, and rows with no rate make no difference.
+- An outage is one long step, however long it lasts, so a long stretch can begin at the row before it.
 - Hidden files and subfolders aren't sites.
 - A negative margin gives `:below_99`, and isn't refused.
 - A route whose hops' outages add up to exactly 1% is available at least 99%.

@@ -121,6 +121,16 @@ isn't part of a date or a time of day in a usual layout, such as `73.25` or
 `2025-01-01T00:00:00Z;12`. A rate that reads as part of a time, as the 12 would in
 `2025-01-01 00:00:12`, can't be noticed.
 
+Averages over several minutes flatten a storm's peak. So a site is refused if most of the steps from
+one measured minute to the next are longer than a minute, or if 60 steps in a row are. Rows with no
+rate make no difference. The second error's `problem` is `:invalid(:long_stretch(line))`, with the
+line of the measured row where the first such stretch begins:
+
+    the records for the site harbor are invalid: the rates are more than a minute apart for a long stretch from line 84962
+
+**Shorter stretches aren't noticed**, so a storm that's given as up to five hours of five-minute
+averages can still get too small a margin.
+
 A site needs at least 28,800 measured minutes (20 days) in each of the twelve calendar months.
 Months go by UTC, and the same month of different years adds up. Otherwise it's refused, and the
 error names the first month that falls short, counting from January. All measured minutes count
@@ -131,7 +141,7 @@ A site also needs some light rain, which is a minute above 0 and at most 16 mm/h
 none, or with no rain at all, are refused with the same error.
 
 If several refusals apply, a bad row comes first, then rates that are mostly more than a minute
-apart, then a short month, then no light rain.
+apart, then a long stretch, then a short month, then no light rain.
 
 The package doesn't guess at records that look valid. **Five-minute averages that are repeated for
 every minute, and missing-data codes such as 999.9, are taken as real rain.** The first make a
@@ -224,14 +234,16 @@ These proofs say nothing of how long a call takes, or of how an answer or an err
 **The records**
 - `load_site` reads NAME.csv once, and no other file. It succeeds only if the read reached the end
   and every row was good.
-- Each row gives one minute, with that row's time, and its rate rounded up to a whole mm/h. A row
-  with no rate isn't counted, and no minute is counted twice.
+- Each row gives one minute, with that row's line and time, and its rate rounded up to a whole mm/h.
+  A row with no rate isn't counted, and no minute is counted twice.
 - A row is refused exactly when it isn't one line of CSV, doesn't have one good time and one good or
   blank rate, or isn't a whole number of minutes after the one before.
 - A file of good rows is refused exactly when most of its measured minutes are more than a minute
-  apart, a month has fewer than 28,800 of them, or none has light rain. The reason that's given is
-  the first of those that applies, and the month is the first that falls short.
-- Every `Site` comes from records that have 28,800 measured minutes in each month.
+  apart, 60 steps in a row between them are longer than a minute, a month has fewer than 28,800 of
+  them, or none has light rain. The reason that's given is the first of those that applies. The line
+  is where the first long stretch begins, and the month is the first that falls short.
+- Every `Site` comes from records that have 28,800 measured minutes in each month, and no 60 long
+  steps in a row.
 - A site's band is the one that holds the 0.01% rate of its measured minutes. It's a wide one
   exactly when no minute is above 0 and at most 2 mm/h. A wide band's top is never below the top of
   the ordinary band for the same rate.

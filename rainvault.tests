@@ -193,7 +193,9 @@ fn with_five_minute_steps(steps: Int, has_blank_rows: Bool) -> Text {
 }
 
 fn expect_long_stretch(text: Str, line: Int) {
-  expect "{error_from(text)}"
+  error = error_from(text)
+  expect error.problem == :invalid(:long_stretch(line))
+  expect "{error}"
     == "the records for the site quay are invalid: "
       + "the rates are more than a minute apart for a long stretch from line {line}"
 }

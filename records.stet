@@ -15,6 +15,7 @@ pub type Fault =
   | out_of_step(line: Int, time: Text?)
   | bad_rate(line: Int)
   | not_every_minute
+  | long_stretch(line: Int)
   | short_month(time.Month)
   | no_light_rain
 
@@ -29,6 +30,8 @@ Fault is Shown {
         "{time_on(line, shown)} isn't one or more whole minutes after the last"
       :bad_rate(line) => "the rain rate on line {line} isn't a possible number of mm/h"
       :not_every_minute => "most rates are more than a minute apart"
+      :long_stretch(line) =>
+        "the rates are more than a minute apart for a long stretch from line {line}"
       :short_month(month) => "fewer than {series.min_minutes_per_month.with_commas()} minutes "
         + "were measured in {time.month_names[month - 1]}"
       :no_light_rain => "the records hold no light rain"
@@ -97,7 +100,10 @@ pub fn Reader.finish(edit self) -> Climate fails Fault {
   claim if fails fault {
     match fault {
       :not_every_minute => series.is_mostly_gaps(@series.minutes)
+      :long_stretch(line) => not series.is_mostly_gaps(@series.minutes)
+        and series.first_stretch_line(@series.minutes) == line
       :short_month(month) => not series.is_mostly_gaps(@series.minutes)
+        and not series.has_long_stretch(@series.minutes)
         and series.is_first_short_month(@series.minutes, month)
       :no_light_rain => series.is_usable(@series.minutes)
         and not bands.has_rain_up_to(series.rates_of(@series.minutes), 16)
@@ -109,6 +115,7 @@ pub fn Reader.finish(edit self) -> Climate fails Fault {
 
   if not @partial_line.is_empty() { @end_line() }
   if @series.is_too_coarse() { fail :not_every_minute }
+  if @series.long_stretch_line is some(line) { fail :long_stretch(line) }
   if @series.first_short_month() is some(month) { fail :short_month(month) }
   @series.climate() else fail :no_light_rain
 }
@@ -174,10 +181,10 @@ fn read_minute(rows: csv.LineReader, earlier: Series) -> Minute fails Fault {
   if not earlier.is_in_step(start) { fail :out_of_step(line, shown_time(time_cell)) }
 
   rate_cell = (only_cell(rows, rate_column) else fail :missing_column).trim()
-  if rate_cell.is_empty() { return Minute { time: start, rate: none } }
+  if rate_cell.is_empty() { return Minute { line, time: start, rate: none } }
   rate_mm_h = rate_cell.to_float() else fail :bad_rate(line)
   rate = round_up(rate_mm_h) else fail :bad_rate(line)
-  Minute { time: start, rate }
+  Minute { line, time: start, rate }
 }
 
 // Returns none if several columns have this name, since any of them could be the one that's meant.
@@ -214,11 +221,11 @@ spec fn fault_in(rows: csv.LineReader, earlier: [Minute]) -> Fault? {
   }
 }
 
-// Whether the current row has this minute's time, and its rate once that's rounded up.
+// Whether the current row has this minute's line and time, and its rate once that's rounded up.
 spec fn holds(rows: csv.LineReader, minute: Minute) -> Bool {
   time_cell = rows.get("time") else return false
   rate_cell = rows.get("rate_mm_h") else return false
-  time.parse(time_cell.trim()) == minute.time and match minute.rate {
+  rows.line == minute.line and time.parse(time_cell.trim()) == minute.time and match minute.rate {
     some(rate) => rate_cell.trim().to_float() is some(mm_h) and F64(rate) == mm_h.ceil()
     none => rate_cell.trim().is_empty()
   }

@@ -10,7 +10,8 @@ const year_before: Series = {
   for index in 0..350_000 {
     first_day = time.Date { year: 2024, month: index / 29_167 + 1, day: 1 }
     rate: Rate = if index < 35 { 2500 } else if index == 35 { 1 } else { 0 }
-    earlier.add(Minute { time: first_day.start_of_day() + 1m * (index % 29_167), rate })
+    start = first_day.start_of_day() + 1m * (index % 29_167)
+    earlier.add(Minute { line: 0, time: start, rate })
   }
 
   earlier
@@ -68,7 +69,7 @@ fn months_of(year: time.Year, counts: [Int; 12], are_last: Bool) -> Series {
     for minute in 0..length {
       is_measured = if are_last { minute >= length - count } else { minute < count }
       rate: Rate? = if is_measured { 1 } else { none }
-      months.add(Minute { time: first_day.start_of_day() + 1m * minute, rate })
+      months.add(Minute { line: 0, time: first_day.start_of_day() + 1m * minute, rate })
     }
   }
 
@@ -123,10 +124,18 @@ test "hourly blank rows don't make one-minute records unacceptable" {
   expect has_band_top(read(text), 45.0)
 }
 
-// A file that has this many steps of one minute, and this many of two.
+// A file that has this many steps of one minute, and this many of two. They take turns for as long
+// as there are both.
 fn file_with_steps(one_minute: Int, longer: Int) -> Text {
-  var text = file_of(["1"], one_minute + 1)
-  for step in 1..=longer { text.add(row(one_minute + 2 * step, "0")) }
+  var text = file_of(["1"], 1), minute = 0
+  for turn in 0..max(one_minute, longer) {
+    for (length, count) in [(1, one_minute), (2, longer)] {
+      if turn >= count { continue }
+      minute += length
+      text.add(row(minute, "0"))
+    }
+  }
+
   text
 }
 
@@ -137,6 +146,44 @@ test "a file is refused as soon as most of its steps are longer than a minute" {
   }
 
   expect read_alone(file_with_steps(200, 10_000)) fails :not_every_minute
+}
+
+// Long steps in a row, which may have blank rows inside them, and then one step of a minute.
+data Run { steps: RunSteps, minutes_each: LongStep, has_blank_rows: Bool }
+type RunSteps = Int where 57 <= it <= 61
+type LongStep = Int where 2 <= it <= 1_000
+
+test "the first run of 60 long steps is refused by its first line, ahead of a short month" (
+  runs: List<Run>,
+) {
+  // These first rows keep most steps at a minute.
+  var minute = 61 * runs.size, line = minute + 2
+  var text = file_of([], minute + 1), first_line: Int? = none
+  for run in runs {
+    if run.steps >= 60 and first_line is none { first_line = line }
+    for length in List.filled(run.steps, Int(run.minutes_each)) + [1] {
+      if run.has_blank_rows and length > 1 {
+        text.add(row(minute + 1, ""))
+        line += 1
+      }
+
+      minute += length
+      text.add(row(minute, "0"))
+      line += 1
+    }
+  }
+
+  fault: Fault = if first_line is some(first) { :long_stretch(first) } else { :short_month(1) }
+  expect read_alone(text) fails fault
+}
+
+test "a stretch may begin at the first measured row, and a bad row after it comes first" {
+  var text = header + row(0, "") + "\n"
+  for step in 0..=60 { text.add(row(1 + 2 * step, "0")) }
+  for minute in 122..182 { text.add(row(minute, "0")) }
+  expect read_alone(text) fails :long_stretch(4)
+  expect read_alone(text + row(182, "NA")) fails :bad_rate(125)
+  expect read_alone(text + row(183, "0")) fails :not_every_minute
 }
 
 test "a row with no rate still has to be in step" {
@@ -229,14 +276,20 @@ type ChunkSize = Int where 1 <= it <= 5_000
 fn plain_top(late_rows: [LateRow]) -> Int fails Fault {
   // Of the earlier minutes, only the heaviest 37 can matter.
   var measured = List.filled(35, 250_000) + [100, 0], minutes = 359_998
-  var minute = 9_997
+  var minute = 9_997, measured_rows: List<(Int, Int)> = [(9_999, minute)]
   for index, late in late_rows {
     minute += late.step
     if late.step == 0 { fail :out_of_step(10_000 + index, samples.time_of(minute)) }
     hundredths = late.hundredths else continue
     if not (0 <= hundredths <= 250_000) { fail :bad_rate(10_000 + index) }
     measured.push(hundredths)
+    measured_rows.push((10_000 + index, minute))
     minutes += 1
+  }
+
+  for start in 0..measured_rows.size - 60 {
+    steps = List.filled_by(60, at => measured_rows[start + at + 1].1 - measured_rows[start + at].1)
+    if steps.all(step => step > 1) { fail :long_stretch(measured_rows[start].0) }
   }
 
   reference = measured.sorted().reversed()[minutes / 10_000]

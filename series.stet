@@ -5,16 +5,24 @@ import time { Month }
 import ./bands { Climate, Rate, Tally }
 
 // One row of a site's records. It has no rate if that minute wasn't measured.
-pub data Minute { time: Moment, rate: Rate? }
+pub data Minute { line: Int, time: Moment, rate: Rate? }
 
 // Twenty days. Rain is seasonal, so records that lack a month could lack all of a site's storms.
 pub const min_minutes_per_month = 28_800
+
+// This many steps in a row that are each longer than a minute make a long stretch.
+const long_stretch_steps = 60
 
 pub type Series {
   last_time: Moment? = none,
   last_measured: Moment? = none,
   one_minute_steps: Size = 0,
   longer_steps: Size = 0,
+  // The longer steps in a row that lead up to `last_measured`, and the line where they begin.
+  run_steps: Size = 0,
+  run_line: Int = 0,
+  // Where the first long stretch begins, if there's been one.
+  pub readonly long_stretch_line: Int? = none,
   // The month of `last_measured`, since finding every minute's would slow loading by a tenth.
   last_month: Month = 1,
   minutes_by_month: [Size; 12] = [0; 12],
@@ -25,9 +33,11 @@ pub type Series {
   claim @tally.rates == rates_of(@minutes)
   claim is_in_order(@minutes)
   claim @last_time == if @minutes.size == 0 { none } else { some(@minutes[@minutes.size - 1].time) }
-  claim @last_measured == measured_times(@minutes).last()
-  claim @longer_steps == gap_count(measured_times(@minutes))
-  claim @one_minute_steps + @longer_steps == max(measured_times(@minutes).size - 1, 0)
+  claim @last_measured == measured(@minutes).last()?.time
+  claim @longer_steps == gap_count(measured(@minutes))
+  claim @one_minute_steps + @longer_steps == max(measured(@minutes).size - 1, 0)
+  claim ends_with_run(measured(@minutes), @run_steps, @run_line)
+  claim @long_stretch_line == first_stretch_line(@minutes)
   claim if @last_measured is some(last) { @last_month == time.date(last).month }
   claim every month in 1..=12 { @minutes_by_month[month - 1] == measured_in(@minutes, month) }
 
@@ -46,25 +56,6 @@ pub spec fn can_follow(minutes: [Minute], time: Moment) -> Bool {
   minutes.size == 0 or is_whole_minutes_after(time, minutes[minutes.size - 1].time)
 }
 
-spec fn measured_times(minutes: [Minute]) -> [Moment] {
-  minutes.filter_map(minute => if minute.rate is none { none } else { some(minute.time) })
-}
-
-// How many of these times come more than a minute after the one before.
-spec fn gap_count(times: [Moment]) -> Int {
-  if times.size < 2 { return 0 }
-  last = times.size - 1
-  is_gap = times[last].micros() - times[last - 1].micros() > 60_000_000
-  gap_count(times[..last]) + if is_gap { 1 } else { 0 }
-}
-
-// Whether more than half of the steps from one measured minute to the next are longer than a
-// minute.
-pub spec fn is_mostly_gaps(minutes: [Minute]) -> Bool {
-  times = measured_times(minutes)
-  times.size > 1 and 2 * gap_count(times) > times.size - 1
-}
-
 spec fn measured(minutes: [Minute]) -> [Minute] {
   minutes.filter(minute => minute.rate is not none)
 }
@@ -72,6 +63,19 @@ spec fn measured(minutes: [Minute]) -> [Minute] {
 // Whether the row after this one comes more than a minute later.
 spec fn is_long_step(rows: [Minute], at: Int) -> Bool {
   0 <= at < rows.size - 1 and rows[at + 1].time.micros() - rows[at].time.micros() > 60_000_000
+}
+
+spec fn gap_count(rows: [Minute]) -> Int {
+  if rows.size < 2 { return 0 }
+  last = rows.size - 1
+  gap_count(rows[..last]) + if is_long_step(rows, last - 1) { 1 } else { 0 }
+}
+
+// Whether more than half of the steps from one measured minute to the next are longer than a
+// minute.
+pub spec fn is_mostly_gaps(minutes: [Minute]) -> Bool {
+  rows = measured(minutes)
+  rows.size > 1 and 2 * gap_count(rows) > rows.size - 1
 }
 
 spec fn starts_long_stretch(rows: [Minute], start: Int) -> Bool {
@@ -82,6 +86,30 @@ spec fn starts_long_stretch(rows: [Minute], start: Int) -> Bool {
 pub spec fn has_long_stretch(minutes: [Minute]) -> Bool {
   rows = measured(minutes)
   any start in 0..rows.size { starts_long_stretch(rows, start) }
+}
+
+// The line of the measured row where the first such stretch begins.
+pub spec fn first_stretch_line(minutes: [Minute]) -> Int? {
+  opaque
+
+  claim (result is not none) == has_long_stretch(minutes)
+
+  rows = measured(minutes)
+  rows[try first_stretch(rows)].line
+}
+
+spec fn first_stretch(rows: [Minute]) -> Int? {
+  range_list(0, rows.size).find_where(start => starts_long_stretch(rows, start))
+}
+
+// Whether the rows end with exactly this many long steps, which begin on this line.
+spec fn ends_with_run(rows: [Minute], steps: Size, line: Int) -> Bool {
+  if rows.size == 0 { return steps == 0 }
+  start = rows.size - 1 - steps
+  start >= 0
+    and rows[start].line == line
+    and not is_long_step(rows, start - 1)
+    and every at in start..rows.size - 1 { is_long_step(rows, at) }
 }
 
 // How many minutes were measured in this month of any year, by UTC.
@@ -128,14 +156,25 @@ pub fn Series.add(edit self, minute: Minute) {
   // A row with no rate does what no row would, so it can't make poor records pass for good ones.
   claim if minute.rate is none {
     @is_too_coarse() == (old self).is_too_coarse()
+      and @long_stretch_line == old @long_stretch_line
       and @minutes_by_month == old @minutes_by_month
       and @tally.rates == old @tally.rates
   }
 
   if minute.rate is some(rate) {
-    if @last_measured is some(last) {
-      if minute.time - last > 1m { @longer_steps += 1 } else { @one_minute_steps += 1 }
+    if @last_measured is some(last) and minute.time - last > 1m {
+      @longer_steps += 1
+      @run_steps += 1
+      if @run_steps >= long_stretch_steps and @long_stretch_line is none {
+        @long_stretch_line = @run_line
+      }
+    } else {
+      if @last_measured is not none { @one_minute_steps += 1 }
+      @run_steps = 0
+      @run_line = minute.line
     }
+
+    proof stretch_after(@minutes, minute, @run_steps, @run_line)
 
     if not (@last_measured is some(last) and is_same_day(last, minute.time)) {
       @last_month = time.date(minute.time).month
@@ -183,4 +222,40 @@ pub proof fn no_minute_is_counted_twice(series: Series, first: Size, second: Siz
   require first < second < series.minutes.size
 
   claim series.minutes[second].time - series.minutes[first].time >= 1m
+}
+
+// A measured minute can only complete the stretch that ends with it.
+proof fn stretch_after(earlier: [Minute], minute: Minute, run_steps: Size, run_line: Int) {
+  spec before = measured(earlier)
+  spec after = measured(earlier + [minute])
+
+  require minute.rate is not none, ends_with_run(after, run_steps, run_line)
+
+  claim first_stretch_line(earlier + [minute])
+    == if run_steps >= 60 and first_stretch_line(earlier) is none {
+      some(run_line)
+    } else {
+      first_stretch_line(earlier)
+    }
+
+  prove after == before + [minute]
+  prove every start in 0..after.size {
+    starts_long_stretch(after, start)
+      == (starts_long_stretch(before, start) or (start == before.size - 60 and run_steps >= 60))
+  } by {
+    if starts_long_stretch(after, start) { prove is_long_step(after, start + 59) }
+    if starts_long_stretch(before, start) { prove is_long_step(before, start + 59) }
+  }
+
+  if first_stretch(before) is some(start) {
+    prove is_long_step(before, start + 59)
+    prove first_stretch(after) == start
+  } else if run_steps >= 60 {
+    prove starts_long_stretch(after, before.size - run_steps)
+  } else {
+    prove first_stretch(after) is none
+  }
+
+  unfold first_stretch_line(earlier)
+  unfold first_stretch_line(earlier + [minute])
 }
