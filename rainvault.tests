@@ -240,6 +240,25 @@ test "one tip of a bucket and two get the same margin" {
   expect usual_margin_db(stormy_year("12", each("12", "24"))) == 11.5
 }
 
+test "a 0.01 inch or 0.25 mm bucket's rates share their margins, from one tip up" {
+  (light, storms, margin_db) = each(
+    ("15.24", ["15.24", "30.48"], 15.5),
+    ("15.24", ["45.72", "60.96"], 24.0),
+    ("15.24", ["76.2", "91.44"], 34.0),
+    ("15.24", ["106.68", "137.16"], 48.0),
+    ("15.24", ["152.4", "167.64"], 57.0),
+    ("15", ["15", "30"], 15.5),
+  )
+  for storm in storms {
+    expect usual_margin_db(stormy_year(light, storm)) == margin_db
+  }
+}
+
+test "the first wide bands change just above a lightest rain of 12 mm/h" {
+  expect usual_margin_db(stormy_year("12", "24")) == 11.5
+  expect usual_margin_db(stormy_year("12.1", "24")) == 15.5
+}
+
 test "records with no light rain are refused, with the same error whatever they hold" {
   (light, storm) = each(("16.1", "36"), ("30", "60"), ("0", "0"))
   expect "{error_from(stormy_year(light, storm))}"
