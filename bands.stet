@@ -184,7 +184,8 @@ pub proof fn wide_bands_are_whole_bands(rate: Rate) {
 spec fn tipped(step: Int, tips: Int) -> Int { (tips * step).ceil_div(100) }
 
 // A bucket of 0.1 mm, 0.2 mm, 0.25 mm or 0.01 inch gets a wide band, and the two highest rates that
-// it can record up to that band's top are both in the band. So the band doesn't give its rate away.
+// it can record up to that band's top are both in the band and above 0. So the band doesn't give
+// its rate away, even to a caller who knows that the site is a rainy one.
 pub proof fn a_bucket_has_two_rates_in_its_band(rates: [Rate], step: Int) {
   require step is 600 | 1200 | 1500 | 1524
   require every rate in rates { rate == 0 or rate >= tipped(step, 1) }
@@ -193,7 +194,7 @@ pub proof fn a_bucket_has_two_rates_in_its_band(rates: [Rate], step: Int) {
   spec tips = top * 100 / step
 
   claim top == wide_band_top(reference_rate(rates))
-  claim tips >= 1
+  claim tips >= 2
   claim wide_band_top(tipped(step, tips)) == top and wide_band_top(tipped(step, tips - 1)) == top
 }
 

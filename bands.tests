@@ -87,7 +87,8 @@ test "whatever a tipping bucket's rate is, one tip more or less could give the s
     top_for([rate, rate], 10_000, light: one_tip) else panic("one tip is light rain")
   })
 
+  // A caller may know that the rate isn't 0, so that doesn't count as another.
   for tips, top in tops {
-    expect tops.get(tips - 1) == top or tops.get(tips + 1) == top
+    expect (tips > 1 and tops[tips - 1] == top) or tops.get(tips + 1) == top
   }
 }
