@@ -20,8 +20,8 @@
 6. Hiding the rain rate never makes a link look more reliable than the method says it is.
 7. No answer comes from records that lack a month, or that have 60 steps in a row, from one measured
    minute to the next, that are each longer than a minute.
-8. For buckets of 0.1 mm, 0.2 mm, 0.25 mm and 0.01 inch, every wide band holds at least two rates
-   that the gauge can record.
+8. For buckets of 0.1 mm, 0.2 mm, 0.25 mm and 0.01 inch, a site's wide band holds at least two rates
+   above 0 that its gauge can record.
 9. No answer or error tells two loaded sites with the same band top apart.
 10. A wide band never gives a smaller margin or a higher availability than the ordinary band would.
     For a plan, this is about the total margin, and not each hop's.

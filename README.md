@@ -172,14 +172,16 @@ rate above 0.
 | Lightest rain | Bands |
 |-|-|
 | At most 2 mm/h | The ordinary ones. |
-| Above 2 and at most 16 mm/h | **Wide bands**, whose tops are 25, 50, 83, 113, 138, 168, 204, 248 and 301 mm/h, and then the ordinary ones from 332 up. |
+| Above 2 and at most 12 mm/h | **Wide bands**, whose tops are 25, 50, 83, 113, 138, 168, 204, 248 and 301 mm/h, and then the ordinary ones from 332 up. |
+| Above 12 and at most 16 mm/h | Wide bands whose first tops are 35, 61, 92 and 138 mm/h, and then the same as above from 168 up. |
 | Above 16 mm/h, or no rain | None, since the site is refused. |
 
 A wide band gets just the answers that a finer gauge's site with the same top gets, so it can cost
 much more margin. **One light minute makes a gauge count as fine.** If a bucket's records have a
 single rate above 0 and at most 2 mm/h, from a correction or another gauge, the site gets the
-ordinary bands, and a margin can give its exact rate away. The wide bands are made for buckets of
-0.1 mm, 0.2 mm, 0.25 mm and 0.01 inch, and one of them can hold a single rate of another gauge.
+ordinary bands, and a margin can give its exact rate away. For a 0.25 mm or 0.01 inch bucket, a
+stray rate of up to 12 mm/h can do that too. The wide bands are made for buckets of 0.1 mm, 0.2 mm,
+0.25 mm and 0.01 inch, and one of them can hold a single rate of another gauge.
 
 The package can't guard the files themselves. A program that can grant the folder can also open it,
 so limit who can run programs where the records are.
@@ -217,9 +219,7 @@ right, and that they cover every lighter rain too, is only tested.
 - Each ordinary band is at least 5 mm/h wide and at least 10% wide. It's either just 5 mm/h wide or
   at most 12% wide.
 - A bucket of 0.1 mm, 0.2 mm, 0.25 mm or 0.01 inch gets a wide band, as long as none of its rain is
-  lighter than one tip. That band holds at least two rates that the bucket can record. But for
-  0.25 mm and 0.01 inch, the lowest band's two are 0 and one tip, so **a caller who knows the gauge
-  can tell that a rainy site in that band has a 0.01% rate of one tip**.
+  lighter than one tip. That band holds at least two rates above 0 that the bucket can record.
 - A `LoadError` holds only the name that was asked for and a reason. For a bad row, that's its line
   number, what's wrong with it and perhaps its time. All that it tells of the rate's cell is whether
   that's a bad one. A refusal for no light rain tells just that.
@@ -245,8 +245,9 @@ These proofs say nothing of how long a call takes, or of how an answer or an err
 - Every `Site` comes from records that have 28,800 measured minutes in each month, and no 60 long
   steps in a row.
 - A site's band is the one that holds the 0.01% rate of its measured minutes. It's a wide one
-  exactly when no minute is above 0 and at most 2 mm/h. A wide band's top is never below the top of
-  the ordinary band for the same rate.
+  exactly when no minute is above 0 and at most 2 mm/h, and the wide bands start at 35 exactly when
+  none is above 0 and at most 12 mm/h. A wide band's top is never below the top of the ordinary band
+  for the same rate.
 
 Stet's CSV library splits the file into rows and cells, and these proofs are about the rows that it
 returns. It's proved to be given all of the file. That it's given nothing else, that its rows and

@@ -23,8 +23,13 @@ const wide_band_tops: [Rate; 31] = [
   956, 1052, 1158, 1274, 1402, 1543, 1698, 1868, 2055, 2261, 2500,
 ]
 
+// These take the place of the wide bands up to 138 for a gauge with a large step, since the first
+// of those would hold only one of its rates above 0.
+const large_step_tops: [Rate; 4] = [35, 61, 92, 138]
+
 // A gauge's step is judged by the lightest rain that it recorded, in mm/h.
 const max_fine_step = 2
+const max_small_step = 12
 const max_coarse_step = 16
 
 const band_count = 50
@@ -103,16 +108,22 @@ spec fn band_top(rate: Rate) -> Rate {
 }
 
 // The top of the wide band that holds a rate.
-spec fn wide_band_top(rate: Rate) -> Rate {
+spec fn wide_band_top(rate: Rate, is_large_step: Bool) -> Rate {
+  if is_large_step and large_step_tops.find_where(top => rate <= top) is some(at) {
+    return large_step_tops[at]
+  }
+
   wide_band_tops[wide_band_tops.find_where(top => rate <= top) else never]
 }
+
+spec fn has_large_step(rates: [Rate]) -> Bool { not has_rain_up_to(rates, 12) }
 
 // The top of the band that these minutes are answered for.
 pub spec fn band_top_for(rates: [Rate]) -> Rate {
   claim reference_rate(rates) <= result
 
   rate = reference_rate(rates)
-  if has_rain_up_to(rates, 2) { band_top(rate) } else { wide_band_top(rate) }
+  if has_rain_up_to(rates, 2) { band_top(rate) } else { wide_band_top(rate, has_large_step(rates)) }
 }
 
 pub spec fn is_climate_of(climate: Climate, rates: [Rate]) -> Bool {
@@ -150,12 +161,22 @@ pub fn Tally.climate(self) -> Climate? {
   prove every lower in 0..band { band_tops[lower] < reference_rate(@rates) }
   prove reference_rate(@rates) <= band_tops[band]
   prove band_tops[band] == band_top(reference_rate(@rates))
-  proof wide_bands_are_whole_bands(reference_rate(@rates))
+  proof wide_bands_are_whole_bands(reference_rate(@rates), has_large_step(@rates))
 
   if step <= max_fine_step { return Licensed(band_tops[band]) }
-  wide_top = wide_band_tops.first_where(top => top >= band_tops[band])
+  Licensed(widened(band_tops[band], step > max_small_step))
+}
+
+// Returns the top of the wide band that holds this band.
+fn widened(narrow_top: Rate, is_large_step: Bool) -> Rate {
+  claim result == wide_band_top(narrow_top, is_large_step)
+
+  if is_large_step and large_step_tops.first_where(top => top >= narrow_top) is some(top) {
+    return top
+  }
+
+  wide_band_tops.first_where(top => top >= narrow_top)
     else panic("the last bands have the same top")
-  Licensed(wide_top)
 }
 
 // Returns a link's fades at the worst site that's in this band or a lighter one.
@@ -174,9 +195,9 @@ pub proof fn bands_are_wide(band: Band) {
 }
 
 // Rates that share a band share a wide band too, and its top is never the lower of the two.
-pub proof fn wide_bands_are_whole_bands(rate: Rate) {
-  claim wide_band_top(rate) == wide_band_top(band_top(rate))
-  claim wide_band_top(rate) >= band_top(rate)
+pub proof fn wide_bands_are_whole_bands(rate: Rate, is_large_step: Bool) {
+  claim wide_band_top(rate, is_large_step) == wide_band_top(band_top(rate), is_large_step)
+  claim wide_band_top(rate, is_large_step) >= band_top(rate)
 }
 
 // The rate that a bucket records for this many tips in a minute. Its step is in hundredths of a
@@ -192,10 +213,14 @@ pub proof fn a_bucket_has_two_rates_in_its_band(rates: [Rate], step: Int) {
 
   spec top = band_top_for(rates)
   spec tips = top * 100 / step
+  spec is_large_step = has_large_step(rates)
 
-  claim top == wide_band_top(reference_rate(rates))
+  claim top == wide_band_top(reference_rate(rates), is_large_step)
   claim tips >= 2
-  claim wide_band_top(tipped(step, tips)) == top and wide_band_top(tipped(step, tips - 1)) == top
+  claim wide_band_top(tipped(step, tips), is_large_step) == top
+  claim wide_band_top(tipped(step, tips - 1), is_large_step) == top
+
+  cases step, is_large_step
 }
 
 // Two sites whose bands have the same top have the same fades on every link, however else their

@@ -38,7 +38,8 @@ test "the band is the one that sorting the minutes finds" (wet: List<u8>) {
 
 test "the lightest rain decides between the bands, the wide bands and no answer" {
   for light in [1, 2] { expect top_for([36, 36], 10_000, light) == 40 }
-  for light in [3, 16] { expect top_for([36, 36], 10_000, light) == 50 }
+  for light in [3, 12] { expect top_for([36, 36], 10_000, light) == 50 }
+  for light in [13, 16] { expect top_for([36, 36], 10_000, light) == 61 }
   for light in [0, 17] { expect top_for([36, 36], 10_000, light) is none }
   expect top_for([], 10_000, light: 0) is none
   expect top_for([2, 36, 36], 10_000, light: 17) == 40
@@ -55,11 +56,22 @@ test "a coarse gauge's band is the wide one that README.md gives" {
   }
 }
 
+test "a gauge with a large step gets the wider first bands that README.md gives" {
+  listed: List<Rate> = [35, 61, 92, 138, 168, 204, 248, 301]
+  tops = listed + band_tops.filter(top => top >= 332)
+
+  light = Rate(each(13, 16))
+  expect top_for([], 10_000, light) == 35
+  for rate in 13..=2500 {
+    expect top_for([rate, rate], 10_000, light) == tops.first_where(top => top >= rate)
+  }
+}
+
 // The long links at low frequencies are those on which heavier rain can fade less.
 test "a wide band never gives a smaller margin or a higher availability than a fine one" {
   rate = each(band_tops)
   fine = tally_of([1, rate, rate], 10_000).climate() else panic("that rain is light")
-  wide = tally_of([12, rate, rate], 10_000).climate() else panic("that rain is light")
+  wide = tally_of([each(12, 16), rate, rate], 10_000).climate() else panic("that rain is light")
   targets: List<Covered> = [99, 99.9, 99.99, 99.999]
   for polarization in Polarization.all {
     for length_km in [0.05, 1.0, 8.0, 20.0, 30.0, 40.0, 50.0, 60.0] {

@@ -226,10 +226,11 @@ test "a coarse gauge's site is answered for the top of a wide band" {
     ("12", "36", 20.5, 99.9945),
     ("12", "48", 20.5, 99.9945),
     ("2.1", "36", 20.5, 99.9945),
-    ("16", "36", 20.5, 99.9945),
+    ("16", "36", 24.0, 99.9911),
     ("2", "48", 20.5, 99.9945),
-    ("15.24", "60.96", 31.5, 99.982),
-    ("15.24", "76.2", 31.5, 99.982),
+    ("15.24", "60.96", 24.0, 99.9911),
+    ("15.24", "76.2", 34.0, 99.9776),
+    ("12", "60", 31.5, 99.982),
   )
   site = site_from(stormy_year(light, storm))
   expect site.margin(usual_link, 99.99).decibels() == margin_db

@@ -304,7 +304,7 @@ fn total_db(plan: Plan) -> F64 {
 }
 
 test "a wide band never gives a plan less margin in all than the ordinary band would" {
-  (fine, coarse) = (load("fine", "2", "45"), load("coarse", "15", "45"))
+  (fine, coarse) = (load("fine", "2", "45"), load("coarse", each("12", "15"), "45"))
   var rng = random.new(3)
   for _ in 0..100 {
     hops = random_route(edit rng, [fine])
