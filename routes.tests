@@ -98,6 +98,34 @@ test "the first bad hop is refused, for its length, then its frequency, then its
   expect route_availability(hops) fails :bad_hop(1, :bad_margin)
 }
 
+test "a hop's margin counts only up to its ceiling" {
+  site = load("harbor", "1", "36")
+  cases: List<(F64?, F64, Covered, Int)> = [
+    (17.0, 25.0, 99.9902, 52),
+    (17.4, 25.0, 99.9902, 52),
+    (17.0, F64.infinity(), 99.9902, 52),
+    (17.0, 15.0, 99.9863, 73),
+    (17.4, 15.0, 99.9863, 73),
+    (none, 25.0, 99.997, 16),
+  ]
+
+  for (ceiling_db, margin_db, percent, minutes) in cases {
+    answer = route_availability([Hop { site, link: link_a, ceiling_db }.with_margin(margin_db)])
+    expect answer.end_to_end == :at_least(percent) and answer.outage_minutes_per_year == minutes
+  }
+
+  hop = Hop { site, link: link_a, ceiling_db: -1.0 }
+  expect route_availability([hop.with_margin(25.0)]).end_to_end == :below_99
+}
+
+test "a hop is refused for a bad margin if its margin or its ceiling isn't a number" {
+  site = load("harbor", "1", "36")
+  for (ceiling_db, margin_db) in [(not_a_number, 25.0), (17.0, not_a_number)] {
+    hop = Hop { site, link: link_a, ceiling_db }
+    expect route_availability([hop.with_margin(margin_db)]) fails :bad_hop(1, :bad_margin)
+  }
+}
+
 fn margins_db_in(plan: Plan) -> List<F64> { plan.margins.map(margin => margin.decibels()) }
 
 fn with_ceiling(take hops: List<Hop>, number: Int, ceiling_db: F64) -> List<Hop> {
