@@ -61,6 +61,23 @@ spec fn HopWithMargin.fault(self) -> Refusal? {
   if @margin_db.is_nan() { :bad_margin } else { none }
 }
 
+// Whatever margin a hop is given, its ceiling is enough for all that it's promised, and so for all
+// that its route is.
+pub proof fn no_answer_counts_more_than_a_ceiling(
+  hops: [HopWithMargin],
+  at: Size,
+  hop: Hop,
+  margin_db: F64,
+) {
+  require at < hops.size, identical(hops[at], hop.with_margin(margin_db))
+
+  claim if hop.ceiling_db is some(ceiling_db)
+      and route_availability(hops) returns answer
+      and answer.hops[at] is :at_least(percent) {
+    hop.site.is_enough(hop.link, ceiling_db, percent)
+  }
+}
+
 // Raising the margins of any of a route's hops never lowers its availability.
 pub proof fn route_availability_never_decreases(before: [HopWithMargin], after: [HopWithMargin]) {
   require before.size == after.size
