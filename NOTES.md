@@ -31,6 +31,7 @@
     the route's availability.
 13. No route answer or refusal changes when a site is swapped for another with the same band top,
     apart from any site's name.
+14. No answer counts more margin than a hop's ceiling.
 
 ## Other rules
 - The 0.01% rate is the lowest rate that at most 0.01% of the measured minutes exceed. Nothing is

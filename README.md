@@ -66,12 +66,13 @@ fn main() {
 ```
 
 `route_availability(hops)` says what the hops' margins give. It takes a `HopWithMargin` for each,
-which has a site, a link and a margin, and no ceiling. Print its `RouteAvailability` for a report,
-or read its parts:
+which has a site, a link, a margin and perhaps a `ceiling_db`, the most margin that its radios can
+give. `with_margin` keeps the hop's ceiling, and **a margin counts only up to the ceiling**. Print
+the `RouteAvailability` for a report, or read its parts:
 
 | Part | What it is |
 |-|-|
-| `hops` | What each hop's site answers for its link and margin. Hop 1 is `hops[0]`. |
+| `hops` | What each hop's site answers for its link and the margin that counts. Hop 1 is `hops[0]`. |
 | `end_to_end` | 100% minus the sum of the hops' outages. It's `:below_99` if any hop is, or if the sum is over 1%. |
 | `outage_minutes_per_year` | That sum in a year of 525,960 minutes, rounded up, or none if the route is below 99%. |
 | `weakest_hop` | The number of the hop with the lowest availability, or the first on a tie. All hops below 99% tie. |
@@ -83,9 +84,9 @@ fifty.
 
 `plan_route(hops, target)` finds the margins that reach a target from 99% to 99.999% with the least
 total dB. On a tie it takes the highest availability, and then the smallest margin on hop 1, on hop
-2 and so on. A hop's `ceiling_db`, if it has one, is the most margin that its radios can give, and
-only its whole half-decibel steps count. The `Plan` has the `margins` and their `availability`, and
-prints as above. Fifty hops of nearly 100 dB each take about 0.3 s, and the deepest fades about 2 s.
+2 and so on. Each margin is within its hop's ceiling, of which only the whole half-decibel steps
+count. The `Plan` has the `margins` and their `availability`, and prints as above. Fifty hops of
+nearly 100 dB each take about 0.3 s, and the deepest fades about 2 s.
 
 Both questions fail with the first `RouteRefusal` that applies:
 
@@ -202,8 +203,10 @@ The exact margin is proved to be worked out from the top of the site's band. Tha
 right, and that they cover every lighter rain too, is only tested.
 
 **Routes**
-- Each hop's availability is its site's answer for that link and margin, and the route's
-  availability, minutes and weakest hop follow from those as the table above says.
+- Each hop's availability is its site's answer for that link and margin, or for its ceiling if
+  that's lower. The route's availability, minutes and weakest hop follow from those as the table
+  above says.
+- Whatever margin a hop is given, its ceiling is enough for the availability that it's promised.
 - A route is never more available than its weakest hop, and raising margins never lowers its
   availability.
 - A plan's margins are whole half-decibel steps within their ceilings. Its availability is what

@@ -10,10 +10,28 @@ pub type RouteRefusal = route.RouteRefusal
 // A hop that's still to be planned. Its ceiling is the most margin that its radios can give.
 pub data Hop { site: Site, link: Link, ceiling_db: F64? = none }
 
-pub data HopWithMargin { site: Site, link: Link, margin_db: F64 }
+// Its margin counts only up to its ceiling.
+pub data HopWithMargin { site: Site, link: Link, margin_db: F64, ceiling_db: F64? = none }
 
 pub fn Hop.with_margin(self, margin_db: F64) -> HopWithMargin {
-  HopWithMargin { site: @site, link: @link, margin_db }
+  HopWithMargin { site: @site, link: @link, margin_db, ceiling_db: @ceiling_db }
+}
+
+// The margin that counts. If the margin or the ceiling isn't a number, neither is this.
+fn HopWithMargin.counted_db(self) -> F64 {
+  claim result.is_nan() == @has_bad_margin()
+  claim if @ceiling_db is some(ceiling_db) and @margin_db > ceiling_db {
+    identical(result, ceiling_db)
+  } else if not @has_bad_margin() {
+    identical(result, @margin_db)
+  }
+
+  ceiling_db = @ceiling_db else return @margin_db
+  if ceiling_db < @margin_db or ceiling_db.is_nan() { ceiling_db } else { @margin_db }
+}
+
+spec fn HopWithMargin.has_bad_margin(self) -> Bool {
+  @margin_db.is_nan() or (@ceiling_db is some(ceiling_db) and ceiling_db.is_nan())
 }
 
 fn Hop.most_db(self) -> F64 { @ceiling_db else F64.infinity() }
@@ -34,7 +52,7 @@ pub fn route_availability(hops: [HopWithMargin]) -> RouteAvailability fails Rout
   claim if succeeds { result.hops.size == hops.size }
   claim if succeeds {
     every at, hop in hops {
-      result.hops[at] == hop.site.availability(hop.link, hop.margin_db)
+      result.hops[at] == hop.site.availability(hop.link, hop.counted_db())
     }
   }
 
@@ -45,7 +63,7 @@ pub fn route_availability(hops: [HopWithMargin]) -> RouteAvailability fails Rout
     invariant answers.size == at
     invariant every done in 0..at { hops[done].fault() is none }
 
-    answer = hop.site.availability(hop.link, hop.margin_db) catch reason {
+    answer = hop.site.availability(hop.link, hop.counted_db()) catch reason {
       fail :bad_hop(at + 1, reason)
     }
 
@@ -58,7 +76,7 @@ pub fn route_availability(hops: [HopWithMargin]) -> RouteAvailability fails Rout
 spec fn HopWithMargin.fault(self) -> Refusal? {
   if not is_supported_length(@link) { return :bad_length }
   if not is_supported(@link) { return :unsupported_frequency }
-  if @margin_db.is_nan() { :bad_margin } else { none }
+  if @has_bad_margin() { :bad_margin } else { none }
 }
 
 // Whatever margin a hop is given, its ceiling is enough for all that it's promised, and so for all
@@ -98,8 +116,8 @@ pub proof fn route_availability_never_decreases(before: [HopWithMargin], after: 
       availability_never_decreases(
         before[at].site,
         before[at].link,
-        before[at].margin_db,
-        after[at].margin_db,
+        before[at].counted_db(),
+        after[at].counted_db(),
       )
     }
 
@@ -174,7 +192,12 @@ fn with_margins(hops: [Hop], margins: [Margin]) -> List<HopWithMargin> {
 }
 
 spec fn has_margin(given: HopWithMargin, hop: Hop, margin_db: F64) -> Bool {
-  identical(given, HopWithMargin { site: hop.site, link: hop.link, margin_db })
+  identical(given, HopWithMargin {
+    site: hop.site,
+    link: hop.link,
+    margin_db,
+    ceiling_db: hop.ceiling_db,
+  })
 }
 
 pub spec fn are_within_ceilings(hops: [Hop], margins: [Margin]) -> Bool {

@@ -118,6 +118,12 @@ test "a hop's margin counts only up to its ceiling" {
   expect route_availability([hop.with_margin(25.0)]).end_to_end == :below_99
 }
 
+test "a hop keeps its ceiling when its margin is changed" {
+  var given = Hop { site: harbor(), link: link_a, ceiling_db: 17.0 }.with_margin(15.0)
+  given.margin_db = 25.0
+  expect route_availability([given]).end_to_end == :at_least(99.9902)
+}
+
 test "a hop is refused for a bad margin if its margin or its ceiling isn't a number" {
   site = load("harbor", "1", "36")
   for (ceiling_db, margin_db) in [(not_a_number, 25.0), (17.0, not_a_number)] {
