@@ -92,6 +92,16 @@ test "a time that's empty or over 40 characters isn't shown" {
   expect_refusal("{cell},0", :bad_time(2, none), "the time on line 2 isn't an RFC 3339 timestamp")
 }
 
+test "a time with a control character isn't shown" {
+  cell = each("\u{1b}c", "\"x\rall is well\"", "a\u{202e}b")
+  expect_refusal("{cell},0", :bad_time(2, none), "the time on line 2 isn't an RFC 3339 timestamp")
+}
+
+test "a control character that's trimmed off doesn't hide a time" {
+  message = `the time on line 2 ("soon") isn't an RFC 3339 timestamp`
+  expect_refusal("soon\t,0", :bad_time(2, "soon"), message)
+}
+
 test "a long time that's out of step isn't shown either" {
   rows = "{first_row}2025-01-01T00:00:00.{"0".repeat(20)}Z,0"
   message = "the time on line 3 isn't one or more whole minutes after the last"
