@@ -210,7 +210,7 @@ pub fn load_site(folder: grants.Readable, name: Str) -> Site fails LoadError use
     }
   }
 
-  claim if fails error and error.problem is :invalid(fault) { not records.shows_rate(fault) }
+  claim if fails error and error.problem is :invalid(fault) { not records.shows_unsafe_time(fault) }
 
   if not is_site_name(name) { fail LoadError { site: name, problem: :unknown_site } }
   read_site(folder, name) catch e {

@@ -4,7 +4,7 @@ import csv
 import time
 import ./bands { Climate, Rate }
 import ./series { Minute, Series }
-import ./time_cell { is_possible_rate, shown_time }
+import ./time_cell { has_control, is_possible_rate, shown_time }
 
 // A fault gives a line number, a month or a time that `shown_time` has passed. Never add any
 // other text or value from a cell, since it could be a licensed rate.
@@ -77,7 +77,7 @@ pub fn Reader.add(edit self, chunk: [u8]) fails Fault {
   claim before Reader.end_line(reader) { reader.partial_line.last() == '\n' }
   claim if succeeds and not (old @partial_line).has('\n') { not @partial_line.has('\n') }
   claim if fails fault { Reader.end_line failed fault } else { Reader.end_line never failed }
-  claim if fails fault { not shows_rate(fault) }
+  claim if fails fault { not shows_unsafe_time(fault) }
 
   for byte in chunk {
     @partial_line.push(byte)
@@ -111,7 +111,7 @@ pub fn Reader.finish(edit self) -> Climate fails Fault {
     }
   }
 
-  claim if fails fault { not shows_rate(fault) }
+  claim if fails fault { not shows_unsafe_time(fault) }
 
   if not @partial_line.is_empty() { @end_line() }
   if @series.is_too_coarse() { fail :not_every_minute }
@@ -149,7 +149,7 @@ fn Reader.end_line(edit self) fails Fault {
     fails fault and fault == :not_csv(@rows.error_line())
   }
 
-  claim if fails fault { not shows_rate(fault) }
+  claim if fails fault { not shows_unsafe_time(fault) }
 
   // Other columns needn't be UTF-8. A time or a rate that isn't is still a bad one.
   outcome = @rows.add_line(@partial_line.utf8_lossy())
@@ -200,9 +200,10 @@ fn round_up(rate_mm_h: F64) -> Rate? {
   Rate.of(try rate_mm_h.ceil().to_int())
 }
 
-// Whether the fault shows a time that's really a rain rate.
-pub spec fn shows_rate(fault: Fault) -> Bool {
-  fault is :bad_time(_, some(shown)) | :out_of_step(_, some(shown)) and is_possible_rate(shown)
+// Whether the fault shows a time that's really a rain rate, or has a control character.
+pub spec fn shows_unsafe_time(fault: Fault) -> Bool {
+  fault is :bad_time(_, some(shown)) | :out_of_step(_, some(shown))
+    and (is_possible_rate(shown) or has_control(shown))
 }
 
 // Why the current row is refused, if it is. All that this asks of a rate is whether it's a possible

@@ -14,6 +14,8 @@ pub fn shown_time(cell: Str) -> Text? {
     shown == cell.trim() and 1 <= shown.char_count() <= 40 and not is_possible_rate(shown)
   }
 
+  claim if result is some(shown) { not has_control(shown) }
+
   claim if 1 <= cell.trim().char_count() <= 40 and not could_hold_rate(cell.trim()) {
     result is not none
   }
@@ -25,6 +27,12 @@ pub fn shown_time(cell: Str) -> Text? {
 
 pub spec fn is_possible_rate(cell: Str) -> Bool {
   cell.to_float() is some(mm_h) and 0.0 <= mm_h <= 2500.0
+}
+
+// Whether the text has a character that could act on a terminal, break a line or reorder it.
+// `Char.is_unsafe_to_print` would also count the plain direction marks, such as U+200E.
+pub fn has_control(text: Str) -> Bool {
+  text.chars.any(c => Int(c) is 0x00..=0x1f | 0x7f..=0x9f | 0x2028..=0x202e | 0x2066..=0x2069)
 }
 
 // In a layout, # is a digit, n is one or two digits, * is any number of them, m is a month's name

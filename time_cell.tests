@@ -96,3 +96,25 @@ test "every timestamp is shown, in any zone" (day: Day, second: Second) {
     }
   }
 }
+
+// The characters that README.md lists.
+const control_ranges: List<(Int, Int)> = [(0, 31), (127, 159), (0x2028, 0x202e), (0x2066, 0x2069)]
+
+fn expect_hidden_only_if_control(c: Char) {
+  is_control = control_ranges.any(((first, last)) => first <= Int(c) <= last)
+  for cell in ["{c}", "{c}soon", "so{c}on", "soon{c}"] {
+    if is_control and cell.trim().contains("{c}") {
+      expect shown_time(cell) is none
+    } else if not unicode.is_digit(c) and not cell.trim().is_empty() {
+      expect shown_time(cell) == cell.trim()
+    }
+  }
+}
+
+test "a control character hides a time wherever it is, and those near them don't" {
+  for code in 0..0x2100 {
+    expect_hidden_only_if_control(Char.of(u32(code)) else panic("that's no surrogate"))
+  }
+}
+
+test "any other character but a digit is shown" (c: Char) { expect_hidden_only_if_control(c) }
