@@ -1,20 +1,13 @@
 # Notes
 
-## Open questions about the spec
-1. **Is it right to leave out a refused time that could hold a rain rate?** The ticket asks for
-   every time cell of 1 to 40 characters, but rule 4 forbids a rate in an error, and the cell holds
-   one if the columns are swapped (`73.25`) or a separator is wrong (`2025-01-01T00:00:00Z;73.25`).
-   Rule 4 is kept, so such a cell isn't shown. That also hides a few harmless times that can't be
-   told from those, such as `01/01/2025 00.01`. A rate that reads as part of a time, as the 12 does
-   in `2025-01-01 00:00:12`, can't be noticed, and only showing no times would rule that out.
-
 ## Rules that must always hold
 1. A margin is a whole number of half-decibel steps, and is never below the exact margin.
 2. A larger margin never gets a lower availability.
 3. A link whose length isn't positive or is over 60 km, or whose frequency is outside the band, is
    refused.
 4. No answer or error holds a raw rain rate or percentile, and no series of questions reveals one.
-   So an error doesn't show a time cell that could hold a rate.
+   So an error doesn't show a time cell that could hold a rate, nor a harmless one that looks alike.
+   A rate that reads as part of a time can't be noticed, and the owner accepts that.
 5. No record can be read through the package, and the package never changes the records. All that
    an error may show of a row is the time that it was refused for.
 6. Hiding the rain rate never makes a link look more reliable than the method says it is.

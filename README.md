@@ -122,6 +122,10 @@ isn't part of a date or a time of day in a usual layout, such as `73.25` or
 `2025-01-01T00:00:00Z;12`. A rate that reads as part of a time, as the 12 would in
 `2025-01-01 00:00:12`, can't be noticed.
 
+The time is none too if, once trimmed, it has a **control character**, which could clear a terminal
+or overwrite a line. Those are U+0000 to U+001F, U+007F to U+009F, U+2028 to U+202E and U+2066 to
+U+2069.
+
 Averages over several minutes flatten a storm's peak. So a site is refused if most of the steps from
 one measured minute to the next are longer than a minute, or if 60 steps in a row are. Rows with no
 rate make no difference. The second error's `problem` is `:invalid(:long_stretch(line))`, with the
@@ -227,8 +231,9 @@ right, and that they cover every lighter rain too, is only tested.
   number, what's wrong with it and perhaps its time. All that it tells of the rate's cell is whether
   that's a bad one. A refusal for no light rain tells just that.
 - A time that an error shows is that row's time cell, trimmed, and has 1 to 40 characters. Each one
-  is checked before it's shown, so it's never just a number from 0 to 2,500. Noticing a rate beside
-  other text in the cell is only tested.
+  is checked before it's shown, so it's never just a number from 0 to 2,500, and has no control
+  character. Noticing a rate beside other text in the cell is only tested, and so is which
+  characters count as control characters.
 - No question causes a panic, short of running out of stack or memory. Nor does reading a file's
   rows. That counting their minutes and listing the sites never panic is only tested.
 

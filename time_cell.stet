@@ -1,5 +1,6 @@
 // Decides whether an error may quote a row's time cell. A rain rate ends up in that cell if the
-// columns are swapped or a separator is wrong, and no error may hold one.
+// columns are swapped or a separator is wrong, and no error may hold one. Nor may a supplier's file
+// control the terminal that shows the error.
 
 import time
 import unicode
@@ -9,19 +10,23 @@ const max_shown_chars = 40
 
 // Returns the cell as an error shows it, or none if it's not to be shown.
 pub fn shown_time(cell: Str) -> Text? {
-  // What's shown is the cell itself, which has 1 to 40 characters and isn't a rate.
+  // What's shown is the cell itself, which has 1 to 40 characters, isn't a rate and is safe to
+  // print.
   claim if result is some(shown) {
     shown == cell.trim() and 1 <= shown.char_count() <= 40 and not is_possible_rate(shown)
   }
 
   claim if result is some(shown) { not has_control(shown) }
 
-  claim if 1 <= cell.trim().char_count() <= 40 and not could_hold_rate(cell.trim()) {
+  claim if 1 <= cell.trim().char_count() <= 40
+      and not has_control(cell.trim())
+      and not could_hold_rate(cell.trim()) {
     result is not none
   }
 
   text = cell.trim()
-  if text.is_empty() or text.char_count() > max_shown_chars or could_hold_rate(text) { return none }
+  if text.is_empty() or text.char_count() > max_shown_chars { return none }
+  if has_control(text) or could_hold_rate(text) { return none }
   text
 }
 
