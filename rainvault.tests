@@ -39,6 +39,20 @@ test "a file that can't be read isn't taken for a missing one" {
   expect load_error("quay").problem == :unreadable(:denied)
 }
 
+test "a control character in a file's name is escaped in the error's text" {
+  name = "quay\u{1b}c"
+  shown = `quay\u{1b}c`
+  expect "{load_error(name)}" == "there are no records for the site {shown}"
+
+  put("{name}.csv", samples.header + "soon,0\n")
+  expect site_names(grants.fake_folder().readable) == [name]
+  expect load_error(name).site == name
+  expect "{load_error(name)}".starts_with("the records for the site {shown} are invalid: ")
+
+  Fs.denied.push("{name}.csv")
+  expect "{load_error(name)}".starts_with("can't read the records for the site {shown}: ")
+}
+
 test "an error says where the fault is, and is the same whatever the rates are" {
   rate = each("0", "73.25", "118")
   (bad_row, fault) = each(
