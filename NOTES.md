@@ -25,6 +25,7 @@
 13. No route answer or refusal changes when a site is swapped for another with the same band top,
     apart from any site's name.
 14. No answer counts more margin than a hop's ceiling.
+15. No error's text holds a control character from a supplier's file, or from its name.
 
 ## Other rules
 - The 0.01% rate is the lowest rate that at most 0.01% of the measured minutes exceed. Nothing is

@@ -124,7 +124,9 @@ isn't part of a date or a time of day in a usual layout, such as `73.25` or
 
 The time is none too if, once trimmed, it has a **control character**, which could clear a terminal
 or overwrite a line. Those are U+0000 to U+001F, U+007F to U+009F, U+2028 to U+202E and U+2066 to
-U+2069.
+U+2069. In a site's name, an error's text escapes those and other direction marks, as in `\u{1b}`.
+`site_names`, `site.name` and an error's `site` give the name as it is, so escape it before you print
+it, as the demo does.
 
 Averages over several minutes flatten a storm's peak. So a site is refused if most of the steps from
 one measured minute to the next are longer than a minute, or if 60 steps in a row are. Rows with no
@@ -282,5 +284,6 @@ later needs claims of its own.
 - Reading whole files, against a plain reading of generated ones, and up to twenty years of minutes.
 - That a refused time is shown if it's a timestamp or has a usual layout, and isn't if there's a
   rate beside it.
-- Which files `site_names` lists, and that no error's text quotes a rate.
+- Which files `site_names` lists, that no error's text quotes a rate, and that it escapes a site's
+  name.
 - That a tool can be released, whichever of the package's calls it uses.

@@ -6,6 +6,7 @@ pub module
 // A failed guard would give the caller a message that nobody had checked for licensed values.
 must only panic explicitly
 
+import error as errors
 import grants
 import io
 import system
@@ -153,10 +154,12 @@ pub type LoadProblem = unknown_site | unreadable(system.FsError) | invalid(Fault
 
 LoadError is Shown {
   fn text(self) -> Text {
+    // The name may come from a supplier's file, so it mustn't act on a terminal.
+    name = errors.printable(@site, Int.max_value())
     match @problem {
-      :unknown_site => "there are no records for the site {@site}"
-      :unreadable(reason) => "can't read the records for the site {@site}: {reason}"
-      :invalid(fault) => "the records for the site {@site} are invalid: {fault}"
+      :unknown_site => "there are no records for the site {name}"
+      :unreadable(reason) => "can't read the records for the site {name}: {reason}"
+      :invalid(fault) => "the records for the site {name} are invalid: {fault}"
     }
   }
 }

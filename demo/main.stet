@@ -1,5 +1,6 @@
 // Prints what one link would need at each site in a folder of records.
 
+import error
 import grants
 import rainvault { Link, Percent }
 
@@ -14,7 +15,7 @@ fn main() -> u8 {
   targets: List<Percent> = [99.9, 99.99, 99.999]
   for name in rainvault.site_names(folder) {
     site = rainvault.load_site(folder, name)
-    Console.print("{site.name}, 8 km at 18 GHz, vertical")
+    Console.print("{error.printable(site.name, Int.max_value())}, 8 km at 18 GHz, vertical")
     for target in targets {
       Console.print("  {target.text().without_trailing_zeros()}% needs {site.margin(link, target)}")
     }
