@@ -219,8 +219,6 @@ pub proof fn a_bucket_has_two_rates_in_its_band(rates: [Rate], step: Int) {
   claim tips >= 2
   claim wide_band_top(tipped(step, tips), is_large_step) == top
   claim wide_band_top(tipped(step, tips - 1), is_large_step) == top
-
-  cases step, is_large_step
 }
 
 // Two sites whose bands have the same top have the same fades on every link, however else their

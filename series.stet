@@ -239,23 +239,16 @@ proof fn stretch_after(earlier: [Minute], minute: Minute, run_steps: Size, run_l
     }
 
   prove after == before + [minute]
+
+  // The stretches are the earlier ones, and perhaps one of the last 60 steps.
   prove every start in 0..after.size {
     starts_long_stretch(after, start)
       == (starts_long_stretch(before, start) or (start == before.size - 60 and run_steps >= 60))
-  } by {
-    if starts_long_stretch(after, start) { prove is_long_step(after, start + 59) }
-    if starts_long_stretch(before, start) { prove is_long_step(before, start + 59) }
   }
 
   if first_stretch(before) is some(start) {
-    prove is_long_step(before, start + 59)
     prove first_stretch(after) == start
   } else if run_steps >= 60 {
     prove starts_long_stretch(after, before.size - run_steps)
-  } else {
-    prove first_stretch(after) is none
   }
-
-  unfold first_stretch_line(earlier)
-  unfold first_stretch_line(earlier + [minute])
 }
