@@ -35,9 +35,8 @@
 - Each row's time has to be a whole number of minutes after the one before it, so a repeat is refused.
 - A refused time's 40 characters are Unicode code points, and the spaces that are dropped from its
   ends are ASCII whitespace. A byte in it that isn't UTF-8 is shown as U+FFFD, and nothing is escaped.
-- A file is refused if most of the steps from one measured minute to the next are longer than a
-  minute. Exactly half is accepted, and rows with no rate make no difference.
-- An outage is one long step, however long it lasts, so a long stretch can begin at the row before it.
+- Exactly half of the steps from one measured minute to the next may be longer than a minute.
+- An outage is one long step, however long it lasts, so a long stretch can begin just before it.
 - Hidden files and subfolders aren't sites.
 - A negative margin gives `:below_99`, and isn't refused.
 - A route whose hops' outages add up to exactly 1% is available at least 99%.

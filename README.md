@@ -125,8 +125,8 @@ isn't part of a date or a time of day in a usual layout, such as `73.25` or
 The time is none too if, once trimmed, it has a **control character**, which could clear a terminal
 or overwrite a line. Those are U+0000 to U+001F, U+007F to U+009F, U+2028 to U+202E and U+2066 to
 U+2069. In a site's name, an error's text escapes those and other direction marks, as in `\u{1b}`.
-`site_names`, `site.name` and an error's `site` give the name as it is, so escape it before you print
-it, as the demo does.
+`site_names`, `site.name` and an error's `site` give the name as it is, so escape it before you
+print it, as the demo does.
 
 Averages over several minutes flatten a storm's peak. So a site is refused if most of the steps from
 one measured minute to the next are longer than a minute, or if 60 steps in a row are. Rows with no
@@ -231,7 +231,8 @@ right, and that they cover every lighter rain too, is only tested.
   lighter than one tip. That band holds at least two rates above 0 that the bucket can record.
 - A `LoadError` holds only the name that was asked for and a reason. For a bad row, that's its line
   number, what's wrong with it and perhaps its time. All that it tells of the rate's cell is whether
-  that's a bad one. A refusal for no light rain tells just that.
+  that's a bad one. A refusal for a long stretch gives just a line, and one for no light rain tells
+  just that.
 - A time that an error shows is that row's time cell, trimmed, and has 1 to 40 characters. Each one
   is checked before it's shown, so it's never just a number from 0 to 2,500, and has no control
   character. Noticing a rate beside other text in the cell is only tested, and so is which
