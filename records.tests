@@ -153,12 +153,23 @@ data Run { steps: RunSteps, minutes_each: LongStep, has_blank_rows: Bool }
 type RunSteps = Int where 57 <= it <= 61
 type LongStep = Int where 2 <= it <= 1_000
 
+// Why a dry file with these measured minutes is refused, if its steps are good.
+fn dry_fault(measured: [Int]) -> Fault {
+  months = measured.map(minute => time.date(samples.moment_of(minute)).month)
+  for month in 1..=12 {
+    if months.count(other => other == month) < 28_800 { return :short_month(month) }
+  }
+
+  :no_light_rain
+}
+
 test "the first run of 60 long steps is refused by its first line, ahead of a short month" (
   runs: List<Run>,
 ) {
   // These first rows keep most steps at a minute.
   var minute = 61 * runs.size, line = minute + 2
   var text = file_of([], minute + 1), first_line: Int? = none
+  var measured = List.filled_by(minute + 1, each_minute => each_minute)
   for run in runs {
     if run.steps >= 60 and first_line is none { first_line = line }
     for length in List.filled(run.steps, Int(run.minutes_each)) + [1] {
@@ -169,11 +180,12 @@ test "the first run of 60 long steps is refused by its first line, ahead of a sh
 
       minute += length
       text.add(row(minute, "0"))
+      measured.push(minute)
       line += 1
     }
   }
 
-  fault: Fault = if first_line is some(first) { :long_stretch(first) } else { :short_month(1) }
+  fault: Fault = if first_line is some(first) { :long_stretch(first) } else { dry_fault(measured) }
   expect read_alone(text) fails fault
 }
 
