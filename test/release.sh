@@ -19,7 +19,9 @@ release() (
   printf '  may use files.read\n\nlimits src/main.stet\n  may read records\n' >> package.stet
   cat > src/main.stet
   if [ "$mode" = cold ]; then export STET_CACHE="$PWD.cache"; fi
-  stet release
+
+  # This uses every core, and long_routes.stet is being timed beside it.
+  nice stet release
 )
 
 # Prints the first example under this heading of README.md.
@@ -53,7 +55,8 @@ calls='  Console.print("{rainvault.site_names(folder)}")
   Console.print("{rainvault.plan_route([hop], 99.9)}")'
 
 # A call that's added to the package has to be added above.
-names=$(stet doc rainvault.stet --quiet | sed -n 's/^pub fn \([A-Za-z]*\.\)\{0,1\}\([a-z_]*\).*/\2/p')
+names=$(stet doc rainvault.stet --quiet |
+  sed -n 's/^pub fn \([A-Za-z]*\.\)\{0,1\}\([a-z_]*\).*/\2/p')
 [ -n "$names" ]
 for name in $names; do
   echo "$calls" | grep -q "\.$name(" || { echo "no tool calls $name"; exit 1; }
