@@ -1,7 +1,7 @@
 import system { FakeDisk }
 import ./fade { FadeCurve }
 import ./method
-import ./samples { file_of, start_of, stormy_year, year_of }
+import ./samples { file_of, start_of, stormy_year, with_rate, year_of }
 
 with Fs, Disk, FileInfo, FileControl = FakeDisk.new()
 
@@ -104,6 +104,11 @@ test "a time that's out of step is shown in its own zone" {
 test "a time that's empty or over 40 characters isn't shown" {
   cell = each("the second of January at midnight exactly", "", `"  "`)
   expect_refusal("{cell},0", :bad_time(2, none), "the time on line 2 isn't an RFC 3339 timestamp")
+}
+
+test "a harmless time isn't shown if part of it could be a rate" {
+  message = "the time on line 2 isn't an RFC 3339 timestamp"
+  expect_refusal("20250101 0001,0", :bad_time(2, none), message)
 }
 
 test "a time with a control character isn't shown" {
@@ -230,6 +235,29 @@ test "60 long steps in a row are refused, and 59 aren't" {
   expect_long_stretch(with_five_minute_steps(60, has_blank_rows), 84_962)
 }
 
+// The usual year, in which only 00:00 is measured on 1 March, and then only every fifth minute for
+// this many steps from 00:00 on 2 March.
+fn with_outage_and_five_minute_steps(steps: Int) -> Text {
+  second_day = start_of(3) + samples.minutes_per_day
+  with_rate(stormy_year("1", "80"), "", minute => {
+    start_of(3) < minute < second_day + 5 * steps and (minute < second_day or minute % 5 != 0)
+  })
+}
+
+test "an outage is one long step, so it can begin a long stretch" {
+  expect usual_margin_db(with_outage_and_five_minute_steps(58)) == 31.5
+  expect_long_stretch(with_outage_and_five_minute_steps(59), 84_962)
+}
+
+test "a storm that's blank or filled in with zeros isn't noticed, though a blank month is" {
+  usual = stormy_year("1", "80")
+  (july, august) = (start_of(7), start_of(8))
+  expect usual_margin_db(usual) == 31.5
+  expect usual_margin_db(with_rate(usual, "", minute => july <= minute < july + 60)) == 3.5
+  expect usual_margin_db(with_rate(usual, "0", minute => july <= minute < august)) == 3.5
+  expect lacks("July", with_rate(usual, "", minute => july <= minute < august))
+}
+
 test "a year of five-minute records is refused, even after one of one-minute records" {
   var next_year = ""
   for minute in 0..samples.minutes_per_year by 5 {
@@ -282,6 +310,12 @@ test "a 0.01 inch or 0.25 mm bucket's rates share their margins, from one tip up
 test "the first wide bands change just above a lightest rain of 12 mm/h" {
   expect usual_margin_db(stormy_year("12", "24")) == 11.5
   expect usual_margin_db(stormy_year("12.1", "24")) == 15.5
+}
+
+test "one stray minute that's lighter than a tip gives a bucket narrower bands" {
+  (stray, margin_db) = each(("0", 15.5), ("12", 11.5), ("2", 9.5))
+  bucket = with_rate(stormy_year("15.24", "15.24"), stray, minute => minute == 1)
+  expect usual_margin_db(bucket) == margin_db
 }
 
 test "records with no light rain are refused, with the same error whatever they hold" {

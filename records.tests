@@ -277,6 +277,12 @@ test "a quote has to close on its own line, in any row" {
   expect read(rows + row(10_000, `0,"a`).trim()) fails :not_csv(10_002)
 }
 
+test "a cell with a quote in it has to be quoted, even in a column that's ignored" {
+  rows = file_of([]).replace("\n", ",note\n")
+  expect read(rows + row(10_000, `0,"8"" bucket"`)) succeeds
+  expect read(rows + row(10_000, `0,8" bucket`)) fails :not_csv(10_002)
+}
+
 // A row that follows the year before and 9,998 dry rows. It may be out of step, unmeasured or
 // impossible.
 data LateRow { step: Step, hundredths: Hundredths? }

@@ -59,6 +59,15 @@ test "a route's outage is the sum of its hops'" {
   expect ample.outage_minutes_per_year == 16 and ample.weakest_hop == 1
 }
 
+test "a route's report marks its weakest hop" {
+  expect "{route_availability(with_margins(usual_route(), [25.0, 35.0, 2.0]))}" == """
+    route: at least 99.9552%, with an outage of at most 236 minutes a year
+    hop 1: at least 99.997%
+    hop 2: at least 99.9943%
+    hop 3: at least 99.9639% (weakest)
+    """
+}
+
 test "a route is below 99% if a hop is, or if its outages are over 1%" {
   hops = usual_route()
   weak_hops = route_availability(with_margins(hops, [1.0, 30.0, -1.0]))
@@ -137,6 +146,14 @@ fn margins_db_in(plan: Plan) -> List<F64> { plan.margins.map(margin => margin.de
 fn with_ceiling(take hops: List<Hop>, number: Int, ceiling_db: F64) -> List<Hop> {
   hops[number - 1].ceiling_db = ceiling_db
   hops
+}
+
+test "each hop of a route is held to its own ceiling" {
+  hops = with_ceiling(with_ceiling(usual_route(), 1, 17.0), 3, 6.9)
+  answer = route_availability(with_margins(hops, [30.0, 30.0, 30.0]))
+  expect answer.hops == at_least([99.9902, 99.991, 99.9988])
+  expect answer.end_to_end == :at_least(99.98)
+  expect answer.outage_minutes_per_year == 106 and answer.weakest_hop == 1
 }
 
 test "a plan has the least total margin that reaches the target" {
@@ -245,6 +262,18 @@ test "a plan is shown with its answer" {
     hop 1: {hops[0].site.availability(link_a, 24.5)}
     hop 2: {hops[1].site.availability(link_b, 35.5)} (weakest)
     hop 3: {hops[2].site.availability(link_c, 6.5)}
+    """
+}
+
+test "a route may have all three kinds of gauge" {
+  var hops = usual_route()
+  hops[2] = Hop { site: load("bucket", "15.24", "30.48"), link: link_a, ceiling_db: 12.4 }
+  expect "{plan_route(hops, 99.95)}" == """
+    margins: 15.5 dB, 23.0 dB, 12.0 dB
+    route: at least 99.9508%, with an outage of at most 259 minutes a year
+    hop 1: at least 99.9874%
+    hop 2: at least 99.9817% (weakest)
+    hop 3: at least 99.9817%
     """
 }
 

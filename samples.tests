@@ -51,3 +51,13 @@ pub fn stormy_year(
 
   text
 }
+
+// Returns the file with this rate in place of its own, for each minute that `is_changed` picks.
+pub fn with_rate(text: Str, rate: Str, is_changed: fn(Int) -> Bool) -> Text {
+  var changed = Text(header)
+  for minute, line in text.lines()[1..] {
+    changed.add(if is_changed(minute) { row(minute, rate) } else { "{line}\n" })
+  }
+
+  changed
+}

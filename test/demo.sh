@@ -22,3 +22,12 @@ rainforest, 8 km at 18 GHz, vertical
   99.999% needs 67.5 dB
   25 dB gives at least 99.9776%
 END
+
+# The demo stops at the first site that's refused, so it prints only harbor's five lines.
+printf 'time,rate_mm_h\nsoon,0\n' > "$work/records/inlet.csv"
+status=0
+"$work/demo" "$work/records" > "$work/stopped" 2> "$work/errors" || status=$?
+[ "$status" = 1 ]
+head -n 5 "$work/output" | diff - "$work/stopped"
+reason="the time on line 2 (\"soon\") isn't an RFC 3339 timestamp"
+grep -F "the records for the site inlet are invalid: $reason" "$work/errors"
