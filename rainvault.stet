@@ -202,8 +202,8 @@ pub fn load_site(folder: grants.Readable, name: Str) -> Site fails LoadError use
       and any records.Reader.finish(reader) returned _ { result.minutes == reader.series.minutes }
   }
 
-  // A panic's message could hold a rate too. These two only count, and could overflow.
-  claim never panics except [series.Series.add, bands.Tally.add]
+  // A panic's message could hold a rate too. These three only count, and could overflow.
+  claim never panics except [series.Steps.add, series.Months.add, bands.Tally.add]
 
   // An error holds only the name, and a reason that the disk or the reader gave.
   claim if fails error {

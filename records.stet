@@ -99,10 +99,10 @@ pub fn Reader.finish(edit self) -> Climate fails Fault {
   claim if fails fault { Reader.end_line failed fault or Reader.end_line never failed }
   claim if fails fault {
     match fault {
-      :not_every_minute => series.is_mostly_gaps(@series.minutes)
-      :long_stretch(line) => not series.is_mostly_gaps(@series.minutes)
+      :not_every_minute => series.is_mostly_long_steps(@series.minutes)
+      :long_stretch(line) => not series.is_mostly_long_steps(@series.minutes)
         and series.first_stretch_line(@series.minutes) == line
-      :short_month(month) => not series.is_mostly_gaps(@series.minutes)
+      :short_month(month) => not series.is_mostly_long_steps(@series.minutes)
         and not series.has_long_stretch(@series.minutes)
         and series.is_first_short_month(@series.minutes, month)
       :no_light_rain => series.is_usable(@series.minutes)
@@ -114,8 +114,8 @@ pub fn Reader.finish(edit self) -> Climate fails Fault {
   claim if fails fault { not shows_unsafe_time(fault) }
 
   if not @partial_line.is_empty() { @end_line() }
-  if @series.is_too_coarse() { fail :not_every_minute }
-  if @series.long_stretch_line is some(line) { fail :long_stretch(line) }
+  if @series.has_mostly_long_steps() { fail :not_every_minute }
+  if @series.long_stretch_line() is some(line) { fail :long_stretch(line) }
   if @series.first_short_month() is some(month) { fail :short_month(month) }
   @series.climate() else fail :no_light_rain
 }
