@@ -20,7 +20,7 @@ import ./records
 import ./route
 import ./series
 
-part route_questions, proofs/routes
+part hop, route_questions, proofs/routes
 
 pub type Link = link.Link
 pub type Polarization = link.Polarization
