@@ -1,17 +1,10 @@
 import system { FakeDisk }
 import ./fade { FadeCurve }
 import ./method
-import ./samples { file_of, start_of, stormy_year, with_rate, year_of }
+import ./samples { file_of, header, link_a, row, start_of, stormy_year, with_rate, year_of }
+import ./sites { expect_refusal, load, load_error, put, site_from, usual_margin_db }
 
 with Fs, Disk, FileInfo, FileControl = FakeDisk.new()
-
-fn put(name: Str, text: Str) { Fs.files[name] = copy text.bytes }
-fn load(name: Str) -> Site { load_site(grants.fake_folder().readable, name) }
-
-fn load_error(name: Str) -> LoadError {
-  _ = load(name) catch e { return e }
-  panic("the site shouldn't load")
-}
 
 test "each visible CSV file is a site" {
   for name in ["b.csv", "a-2.csv", "a.csv", "LICENSE.txt", "._a.csv", ".csv", "old.csv/c.csv"] {
@@ -44,7 +37,7 @@ test "a control character in a file's name is escaped in the error's text" {
   shown = `quay\u{1b}c`
   expect "{load_error(name)}" == "there are no records for the site {shown}"
 
-  put("{name}.csv", samples.header + "soon,0\n")
+  put("{name}.csv", header + "soon,0\n")
   expect site_names(grants.fake_folder().readable) == [name]
   expect load_error(name).site == name
   expect "{load_error(name)}".starts_with("the records for the site {shown} are invalid: ")
@@ -55,30 +48,23 @@ test "a control character in a file's name is escaped in the error's text" {
 
 test "an error says where the fault is, and is the same whatever the rates are" {
   rate = each("0", "73.25", "118")
-  (bad_row, fault) = each(
-    ("{rate},{rate}\n", "the time on line 4 isn't an RFC 3339 timestamp"),
-    (samples.row(2, "{rate}mm"), "the rain rate on line 4 isn't a possible number of mm/h"),
-    (samples.row(2, "\"{rate}"), "line 4 isn't a CSV row with one cell for each column"),
+  (bad_row, fault, message) = each<(Text, Fault, Text)>(
+    ("{rate},{rate}\n", :bad_time(4, none), "the time on line 4 isn't an RFC 3339 timestamp"),
+    (row(2, "{rate}mm"), :bad_rate(4), "the rain rate on line 4 isn't a possible number of mm/h"),
+    (row(2, "\"{rate}"), :not_csv(4), "line 4 isn't a CSV row with one cell for each column"),
     (
-      samples.row(1, rate),
+      row(1, rate),
+      :out_of_step(4, "2025-01-01T00:01:00.000Z"),
       `the time on line 4 ("2025-01-01T00:01:00.000Z") `
         + "isn't one or more whole minutes after the last",
     ),
-    (samples.row(2, rate), "fewer than 28,800 minutes were measured in January"),
+    (row(2, rate), :short_month(1), "fewer than 28,800 minutes were measured in January"),
   )
-  put("quay.csv", file_of([rate, rate], 2) + bad_row)
-  expect "{load_error("quay")}" == "the records for the site quay are invalid: {fault}"
-}
-
-// Checks the message and the values of the error for these rows at the site harbor.
-fn expect_refusal(rows: Str, fault: Fault, message: Str) {
-  put("harbor.csv", samples.header + rows + "\n")
-  error = load_error("harbor")
-  expect error.problem == :invalid(fault)
-  expect "{error}" == "the records for the site harbor are invalid: {message}"
+  expect_refusal(file_of([rate, rate], 2) + bad_row, fault, message)
 }
 
 const first_row = "2025-01-01T00:00:00Z,0\n"
+const hidden_time_message = "the time on line 2 isn't an RFC 3339 timestamp"
 
 test "a time that isn't a timestamp is shown as the file writes it" {
   (rows, line, shown) = each(
@@ -92,49 +78,48 @@ test "a time that isn't a timestamp is shown as the file writes it" {
     ("1735689600,73.25", 2, "1735689600"),
   )
   message = "the time on line {line} (\"{shown}\") isn't an RFC 3339 timestamp"
-  expect_refusal(rows, :bad_time(line, shown), message)
+  expect_refusal("{header}{rows}\n", :bad_time(line, shown), message)
 }
 
 test "a time that's out of step is shown in its own zone" {
   shown = "2025-01-01T01:00:00+01:00"
   message = "the time on line 3 (\"{shown}\") isn't one or more whole minutes after the last"
-  expect_refusal("{first_row}{shown},0", :out_of_step(3, shown), message)
+  expect_refusal("{header}{first_row}{shown},0\n", :out_of_step(3, shown), message)
 }
 
 test "a time that's empty or over 40 characters isn't shown" {
   cell = each("the second of January at midnight exactly", "", `"  "`)
-  expect_refusal("{cell},0", :bad_time(2, none), "the time on line 2 isn't an RFC 3339 timestamp")
+  expect_refusal("{header}{cell},0\n", :bad_time(2, none), hidden_time_message)
 }
 
 test "a harmless time isn't shown if part of it could be a rate" {
-  message = "the time on line 2 isn't an RFC 3339 timestamp"
-  expect_refusal("20250101 0001,0", :bad_time(2, none), message)
+  expect_refusal("{header}20250101 0001,0\n", :bad_time(2, none), hidden_time_message)
 }
 
 test "a time with a control character isn't shown" {
   cell = each("\u{1b}c", "\"x\rall is well\"", "a\u{202e}b")
-  expect_refusal("{cell},0", :bad_time(2, none), "the time on line 2 isn't an RFC 3339 timestamp")
+  expect_refusal("{header}{cell},0\n", :bad_time(2, none), hidden_time_message)
 }
 
 test "a control character that's trimmed off doesn't hide a time" {
   message = `the time on line 2 ("soon") isn't an RFC 3339 timestamp`
-  expect_refusal("soon\t,0", :bad_time(2, "soon"), message)
+  expect_refusal("{header}soon\t,0\n", :bad_time(2, "soon"), message)
 }
 
 test "a long time that's out of step isn't shown either" {
   rows = "{first_row}2025-01-01T00:00:00.{"0".repeat(20)}Z,0"
   message = "the time on line 3 isn't one or more whole minutes after the last"
-  expect_refusal(rows, :out_of_step(3, none), message)
+  expect_refusal("{header}{rows}\n", :out_of_step(3, none), message)
 }
 
 test "a bad rate's error shows no time" {
   message = "the rain rate on line 2 isn't a possible number of mm/h"
-  expect_refusal("2025-01-01T00:00:00Z,NA", :bad_rate(2), message)
+  expect_refusal("{header}2025-01-01T00:00:00Z,NA\n", :bad_rate(2), message)
 }
 
 test "a rate in the time's cell isn't shown" {
   rate = each("0", "73.25", "118", "2500")
-  row = each(
+  bad_row = each(
     "{rate},2025-01-01T00:00:00Z",
     "{rate} mm/h,2025-01-01T00:00:00Z",
     "2025-01-01T00:00:00Z;{rate.cut('.').0},25",
@@ -142,20 +127,16 @@ test "a rate in the time's cell isn't shown" {
     "\"2025-01-01T00:00:00Z,{rate}\",",
     "{rate}2025-01-01T00:00:00Z,0",
   )
-  expect_refusal(row, :bad_time(2, none), "the time on line 2 isn't an RFC 3339 timestamp")
+  expect_refusal("{header}{bad_row}\n", :bad_time(2, none), hidden_time_message)
 }
 
 test "an error about a whole file is the same whatever the rates are" {
   rate = each("0", "73.25", "118")
-  invalid = "the records for the site quay are invalid"
   expect "{load_error("quay")}" == "there are no records for the site quay"
 
-  put("quay.csv", "time,rain\n" + samples.row(0, rate))
-  expect "{load_error("quay")}"
-    == "{invalid}: the first line has to name the columns time and rate_mm_h, once each"
-
-  put("quay.csv", file_of([rate], 1) + samples.row(5, rate))
-  expect "{load_error("quay")}" == "{invalid}: most rates are more than a minute apart"
+  columns_message = "the first line has to name the columns time and rate_mm_h, once each"
+  expect_refusal("time,rain\n" + row(0, rate), :missing_column, columns_message)
+  expect_refusal(file_of([rate], 1) + row(5, rate), :not_every_minute, long_steps_message)
 }
 
 test "a read that fails partway never gives a site or a verdict from part of its records" {
@@ -165,45 +146,41 @@ test "a read that fails partway never gives a site or a verdict from part of its
   })
 }
 
-fn site_from(text: Str) -> Site {
-  put("quay.csv", text)
-  load("quay")
-}
-
 fn site_with(wet: [Str]) -> Site { site_from(year_of(wet)) }
 
-fn error_from(text: Str) -> LoadError {
-  put("quay.csv", text)
-  load_error("quay")
-}
-
-const usual_link = Link { length_km: 8.0, frequency_ghz: 18.0, polarization: :vertical }
-
-fn usual_margin_db(text: Str) -> F64 { site_from(text).margin(usual_link, 99.99).decibels() }
-
-fn lacks(month: Str, text: Str) -> Bool {
-  "{error_from(text)}"
-    == "the records for the site quay are invalid: "
-      + "fewer than 28,800 minutes were measured in {month}"
-}
+const short_month_message = "fewer than 28,800 minutes were measured in "
+const long_steps_message = "most rates are more than a minute apart"
+const long_stretch_message = "the rates are more than a minute apart for a long stretch from line "
 
 test "part of a year is refused, by the first month that it lacks" {
-  expect usual_margin_db(stormy_year("2", "36")) == 17.0
-  expect lacks("April", stormy_year("2", "36", minutes: start_of(4)))
-  expect lacks("July", stormy_year("2", "36", outage: (start_of(7), start_of(8))))
-  expect lacks("January", stormy_year("2", "36", minutes: 10_080))
-  expect lacks("January", samples.header)
-  expect lacks("April", file_of([], start_of(4)))
+  whole = stormy_year("2", "36")
+  expect usual_margin_db(whole) == 17.0
+
+  for (text, month, name) in [
+    (stormy_year("2", "36", minutes: start_of(4)), 4, "April"),
+    (with_rate(whole, "", minute => start_of(7) <= minute < start_of(8)), 7, "July"),
+    (stormy_year("2", "36", minutes: 10_080), 1, "January"),
+    (Text(header), 1, "January"),
+    (file_of([], start_of(4)), 4, "April"),
+  ] {
+    expect_refusal(text, :short_month(month), short_month_message + name)
+  }
+}
+
+// A year in which only February's first minutes are measured, as many as this.
+fn with_short_february(minutes: Int) -> Text {
+  (first_blank, march) = (start_of(2) + minutes, start_of(3))
+  with_rate(stormy_year("2", "36"), "", minute => first_blank <= minute < march)
 }
 
 test "a month needs 28,800 minutes, which go by UTC and add up over the years" {
-  enough = stormy_year("2", "36", outage: (start_of(2) + 28_800, start_of(3)))
-  expect usual_margin_db(enough) == 17.0
+  expect usual_margin_db(with_short_february(28_800)) == 17.0
 
-  one_short = stormy_year("2", "36", outage: (start_of(2) + 28_799, start_of(3)))
-  expect lacks("February", one_short)
+  one_short = with_short_february(28_799)
+  message = short_month_message + "February"
+  expect_refusal(one_short, :short_month(2), message)
   expect usual_margin_db(one_short + "2026-03-01T00:30:00+01:00,0\n") == 17.0
-  expect lacks("February", one_short + "2026-02-28T23:30:00-01:00,0\n")
+  expect_refusal(one_short + "2026-02-28T23:30:00-01:00,0\n", :short_month(2), message)
 }
 
 // The usual year, in which only every fifth minute is measured for this many steps from 1 March.
@@ -214,25 +191,18 @@ fn with_five_minute_steps(steps: Int, has_blank_rows: Bool) -> Text {
     if minute % 5 == 0 or not (start_of(3) < minute < start_of(3) + 5 * steps) {
       text.add("{line}\n")
     } else if has_blank_rows {
-      text.add(samples.row(minute, ""))
+      text.add(row(minute, ""))
     }
   }
 
   text
 }
 
-fn expect_long_stretch(text: Str, line: Int) {
-  error = error_from(text)
-  expect error.problem == :invalid(:long_stretch(line))
-  expect "{error}"
-    == "the records for the site quay are invalid: "
-      + "the rates are more than a minute apart for a long stretch from line {line}"
-}
-
 test "60 long steps in a row are refused, and 59 aren't" {
   has_blank_rows = each(false, true)
   expect usual_margin_db(with_five_minute_steps(59, has_blank_rows)) == 31.5
-  expect_long_stretch(with_five_minute_steps(60, has_blank_rows), 84_962)
+  stretched = with_five_minute_steps(60, has_blank_rows)
+  expect_refusal(stretched, :long_stretch(84_962), long_stretch_message + "84962")
 }
 
 // The usual year, in which only 00:00 is measured on 1 March, and then only every fifth minute for
@@ -246,7 +216,8 @@ fn with_outage_and_five_minute_steps(steps: Int) -> Text {
 
 test "an outage is one long step, so it can begin a long stretch" {
   expect usual_margin_db(with_outage_and_five_minute_steps(58)) == 31.5
-  expect_long_stretch(with_outage_and_five_minute_steps(59), 84_962)
+  stretched = with_outage_and_five_minute_steps(59)
+  expect_refusal(stretched, :long_stretch(84_962), long_stretch_message + "84962")
 }
 
 test "a storm that's blank or filled in with zeros isn't noticed, though a blank month is" {
@@ -255,17 +226,20 @@ test "a storm that's blank or filled in with zeros isn't noticed, though a blank
   expect usual_margin_db(usual) == 31.5
   expect usual_margin_db(with_rate(usual, "", minute => july <= minute < july + 60)) == 3.5
   expect usual_margin_db(with_rate(usual, "0", minute => july <= minute < august)) == 3.5
-  expect lacks("July", with_rate(usual, "", minute => july <= minute < august))
+
+  blank_july = with_rate(usual, "", minute => july <= minute < august)
+  expect_refusal(blank_july, :short_month(7), short_month_message + "July")
 }
 
 test "a year of five-minute records is refused, even after one of one-minute records" {
   var next_year = ""
   for minute in 0..samples.minutes_per_year by 5 {
-    next_year.add(samples.row(samples.minutes_per_year + minute, "0"))
+    next_year.add(row(samples.minutes_per_year + minute, "0"))
   }
 
-  expect_long_stretch(stormy_year("1", "80") + next_year, 525_602)
-  expect error_from(samples.header + next_year).problem == :invalid(:not_every_minute)
+  both_years = stormy_year("1", "80") + next_year
+  expect_refusal(both_years, :long_stretch(525_602), long_stretch_message + "525602")
+  expect_refusal(header + next_year, :not_every_minute, long_steps_message)
 }
 
 fn link_of(length_km: F64, frequency_ghz: F64 = 20.0) -> Link {
@@ -285,8 +259,8 @@ test "a coarse gauge's site is answered for the top of a wide band" {
     ("12", "60", 31.5, 99.982),
   )
   site = site_from(stormy_year(light, storm))
-  expect site.margin(usual_link, 99.99).decibels() == margin_db
-  expect site.availability(usual_link, 25.0) == :at_least(availability)
+  expect site.margin(link_a, 99.99).decibels() == margin_db
+  expect site.availability(link_a, 25.0) == :at_least(availability)
 }
 
 test "one tip of a bucket and two get the same margin" {
@@ -320,8 +294,7 @@ test "one stray minute that's lighter than a tip gives a bucket narrower bands" 
 
 test "records with no light rain are refused, with the same error whatever they hold" {
   (light, storm) = each(("16.1", "36"), ("30", "60"), ("0", "0"))
-  expect "{error_from(stormy_year(light, storm))}"
-    == "the records for the site quay are invalid: the records hold no light rain"
+  expect_refusal(stormy_year(light, storm), :no_light_rain, "the records hold no light rain")
 }
 
 // At the band's top of 45 mm/h, the exact fades are 29.8 dB at 99.99%, 40.1 dB at 99.9959% and 58.6
@@ -362,12 +335,12 @@ test "a path over 60 km is refused" {
   light_site = site_with(["20", "20"])
   expect light_site.margin(link_of(60.0, 18.0), 99.999).decibels() == 62.5
   site = site_from(stormy_year("2", "36"))
-  expect site.margin(Link { ..usual_link, length_km: 60.0 }, 99.99).decibels() == 49.0
+  expect site.margin(Link { ..link_a, length_km: 60.0 }, 99.99).decibels() == 49.0
 
   for length_km in [60.001, 100.0, 8000.0] {
     expect light_site.margin(link_of(length_km, 18.0), 99.999) fails :bad_length
-    expect site.margin(Link { ..usual_link, length_km }, 99.99) fails :bad_length
-    expect site.availability(Link { ..usual_link, length_km }, 25.0) fails :bad_length
+    expect site.margin(Link { ..link_a, length_km }, 99.99) fails :bad_length
+    expect site.availability(Link { ..link_a, length_km }, 25.0) fails :bad_length
   }
 }
 

@@ -1,30 +1,18 @@
 // Asks about routes as a caller would, at sites that are loaded from files.
 
-import grants
 import random
 import system { FakeDisk }
 import ./rainvault {
-  Availability, Covered, Hop, HopWithMargin, Link, Percent, Plan, Polarization, Site, plan_route,
+  Covered, Hop, HopWithMargin, Link, Percent, Plan, Polarization, Site, plan_route,
   route_availability,
 }
-import ./samples
+import ./samples { at_least, link_a, link_b, link_c, stormy_year }
+import ./sites { site_from }
 
 with Fs, Disk, FileInfo, FileControl = FakeDisk.new()
 
-// The file is gone once the site is loaded, so no question can read it.
-fn load(name: Str, light: Str, storm: Str) -> Site {
-  Fs.files["{name}.csv"] = samples.stormy_year(light, storm).into_bytes()
-  site = rainvault.load_site(grants.fake_folder().readable, name)
-  Fs.files.clear()
-  site
-}
-
-fn harbor() -> Site { load("harbor", "2", "36") }
-fn ridge() -> Site { load("ridge", "12", "60") }
-
-const link_a = Link { length_km: 8.0, frequency_ghz: 18.0, polarization: :vertical }
-const link_b = Link { length_km: 3.0, frequency_ghz: 23.0, polarization: :horizontal }
-const link_c = Link { length_km: 20.0, frequency_ghz: 7.0, polarization: :vertical }
+fn harbor() -> Site { site_from(stormy_year("2", "36"), "harbor") }
+fn ridge() -> Site { site_from(stormy_year("12", "60"), "ridge") }
 
 const not_a_number = 0.0 / 0.0
 
@@ -36,10 +24,6 @@ fn usual_route() -> List<Hop> {
 
 fn with_margins(hops: [Hop], margins_db: [F64]) -> List<HopWithMargin> {
   List.filled_by(hops.size, at => hops[at].with_margin(margins_db[at]))
-}
-
-fn at_least(percents: [Covered]) -> List<Availability> {
-  percents.map(percent => Availability.at_least(percent))
 }
 
 test "a route's outage is the sum of its hops'" {
@@ -108,7 +92,7 @@ test "the first bad hop is refused, for its length, then its frequency, then its
 }
 
 test "a hop's margin counts only up to its ceiling" {
-  site = load("harbor", "1", "36")
+  site = site_from(stormy_year("1", "36"), "harbor")
   cases: List<(F64?, F64, Covered, Int)> = [
     (17.0, 25.0, 99.9902, 52),
     (17.4, 25.0, 99.9902, 52),
@@ -134,7 +118,7 @@ test "a hop keeps its ceiling when its margin is changed" {
 }
 
 test "a hop is refused for a bad margin if its margin or its ceiling isn't a number" {
-  site = load("harbor", "1", "36")
+  site = site_from(stormy_year("1", "36"), "harbor")
   for (ceiling_db, margin_db) in [(not_a_number, 25.0), (17.0, not_a_number)] {
     hop = Hop { site, link: link_a, ceiling_db }
     expect route_availability([hop.with_margin(margin_db)]) fails :bad_hop(1, :bad_margin)
@@ -267,7 +251,8 @@ test "a plan is shown with its answer" {
 
 test "a route may have all three kinds of gauge" {
   var hops = usual_route()
-  hops[2] = Hop { site: load("bucket", "15.24", "30.48"), link: link_a, ceiling_db: 12.4 }
+  bucket = site_from(stormy_year("15.24", "30.48"), "bucket")
+  hops[2] = Hop { site: bucket, link: link_a, ceiling_db: 12.4 }
   expect "{plan_route(hops, 99.95)}" == """
     margins: 15.5 dB, 23.0 dB, 12.0 dB
     route: at least 99.9508%, with an outage of at most 259 minutes a year
@@ -353,7 +338,8 @@ fn printed_plan(hops: [Hop], target: Percent) -> Text {
 }
 
 test "sites with the same band top get the same report, whatever their names or gauges" {
-  (fine, coarse) = (load("fine", "2", "48"), load("coarse", "12", "36"))
+  fine = site_from(stormy_year("2", "48"), "fine")
+  coarse = site_from(stormy_year("12", "36"), "coarse")
   var rng = random.new(2)
   for _ in 0..50 {
     hops = random_route(edit rng, [fine])
@@ -367,7 +353,8 @@ fn total_db(plan: Plan) -> F64 {
 }
 
 test "a wide band never gives a plan less margin in all than the ordinary band would" {
-  (fine, coarse) = (load("fine", "2", "45"), load("coarse", each("12", "15"), "45"))
+  fine = site_from(stormy_year("2", "45"), "fine")
+  coarse = site_from(stormy_year(each("12", "15"), "45"), "coarse")
   var rng = random.new(3)
   for _ in 0..100 {
     hops = random_route(edit rng, [fine])
@@ -380,6 +367,6 @@ test "a wide band never gives a plan less margin in all than the ordinary band w
 test "a wide band can move a step of a plan from one hop to another" {
   var hops = usual_route()
   expect margins_db_in(plan_route(hops, 99.982)) == [20.0, 28.5, 6.0]
-  hops[2].site = load("coarse", "12", "36")
+  hops[2].site = site_from(stormy_year("12", "36"), "coarse")
   expect margins_db_in(plan_route(hops, 99.982)) == [19.5, 29.5, 7.5]
 }

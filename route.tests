@@ -1,6 +1,4 @@
-fn at_least(percents: [Covered]) -> List<Availability> {
-  percents.map(percent => Availability.at_least(percent))
-}
+import ./samples { at_least }
 
 test "outages of exactly 1% still give 99%, and any more doesn't" {
   enough = add_up(at_least([99.6, 99.4]))

@@ -1,6 +1,17 @@
-// Made-up records for the tests.
+// Made-up records, links and answers for the tests.
 
 import time
+import ./availability { Availability }
+import ./fade { Covered }
+import ./link { Link }
+
+pub const link_a = Link { length_km: 8.0, frequency_ghz: 18.0, polarization: :vertical }
+pub const link_b = Link { length_km: 3.0, frequency_ghz: 23.0, polarization: :horizontal }
+pub const link_c = Link { length_km: 20.0, frequency_ghz: 7.0, polarization: :vertical }
+
+pub fn at_least(percents: [Covered]) -> List<Availability> {
+  percents.map(percent => Availability.at_least(percent))
+}
 
 pub const header = "time,rate_mm_h\n"
 
@@ -35,18 +46,13 @@ pub fn start_of(month: time.Month) -> Int {
 }
 
 // Returns a file for 2025 that has light rain in its first minute and a storm in the first hour of
-// July. The minutes from `outage.0` up to `outage.1` have no rate.
-pub fn stormy_year(
-  light: Str,
-  storm: Str,
-  minutes: Int = minutes_per_year,
-  outage: (Int, Int) = (0, 0),
-) -> Text {
+// July.
+pub fn stormy_year(light: Str, storm: Str, minutes: Int = minutes_per_year) -> Text {
   july = start_of(7)
   var text = Text(header)
   for minute in 0..minutes {
     rate = if minute == 0 { light } else if july <= minute < july + 60 { storm } else { "0" }
-    text.add(row(minute, if outage.0 <= minute < outage.1 { "" } else { rate }))
+    text.add(row(minute, rate))
   }
 
   text
