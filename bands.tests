@@ -45,24 +45,17 @@ test "the lightest rain decides between the bands, the wide bands and no answer"
   expect top_for([2, 36, 36], 10_000, light: 17) == 40
 }
 
-test "a coarse gauge's band is the wide one that README.md gives" {
-  listed: List<Rate> = [25, 50, 83, 113, 138, 168, 204, 248, 301]
+test "a coarse gauge's band is the wide one that README.md gives for its lightest rain" {
+  (light, lowest_rate, listed) = each<(Rate, Rate, List<Rate>)>(
+    (12, 3, [25, 50, 83, 113, 138, 168, 204, 248, 301]),
+    (13, 13, [35, 61, 92, 138, 168, 204, 248, 301]),
+    (16, 13, [35, 61, 92, 138, 168, 204, 248, 301]),
+  )
   tops = listed + band_tops.filter(top => top >= 332)
+  expect top_for([], 10_000, light) == tops[0]
 
-  // A rate of 1 or 2 would itself make the gauge a fine one.
-  expect top_for([], 10_000, light: 12) == 25
-  for rate in 3..=2500 {
-    expect top_for([rate, rate], 10_000, light: 12) == tops.first_where(top => top >= rate)
-  }
-}
-
-test "a gauge with a large step gets the wider first bands that README.md gives" {
-  listed: List<Rate> = [35, 61, 92, 138, 168, 204, 248, 301]
-  tops = listed + band_tops.filter(top => top >= 332)
-
-  light = Rate(each(13, 16))
-  expect top_for([], 10_000, light) == 35
-  for rate in 13..=2500 {
+  // Any lower rate above 0 would itself make the gauge another kind.
+  for rate in lowest_rate..=2500 {
     expect top_for([rate, rate], 10_000, light) == tops.first_where(top => top >= rate)
   }
 }
