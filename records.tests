@@ -3,29 +3,42 @@ import ./fade { FadeCurve }
 import ./link { Link }
 import ./samples { file_of, header, row }
 
-// 350,000 minutes from the months of 2024, of which 35 are the heaviest rain and one is light.
-// After these, the reference rate is the second highest of the next 10,000 minutes.
-const year_before: Series = {
-  var earlier = Series.new()
-  for index in 0..350_000 {
-    first_day = time.Date { year: 2024, month: index / 29_167 + 1, day: 1 }
-    rate: Rate = if index < 35 { 2500 } else if index == 35 { 1 } else { 0 }
-    start = first_day.start_of_day() + 1m * (index % 29_167)
-    earlier.add(Minute { line: 0, time: start, rate })
+// A site's reference rate leaves out one of its heaviest minutes for each this many that it has.
+const minutes_per_left_out = 10_000
+
+// Enough of 2024 for any file that follows it to load, without changing that file's band. It has
+// some light rain, and exactly as many minutes of the heaviest rain as its own minutes leave out.
+// So the band is that of the file's second highest rate if it has 10,000 minutes, and of its
+// highest if it has fewer.
+fn year_before() -> Series {
+  minutes_per_month = 3 * minutes_per_left_out
+  var rates = List.filled(12 * minutes_per_month / minutes_per_left_out, Rate(2500)) + [1]
+  var year = Series.new()
+  for month in 1..=12 {
+    start = time.Date { year: 2024, month, day: 1 }.start_of_day()
+    for minute in 0..minutes_per_month {
+      year.add(Minute { line: 0, time: start + 1m * minute, rate: rates.pop() else 0 })
+    }
   }
 
-  earlier
+  year
 }
 
-// Reads a file as if `earlier` had come before its rows, which saves parsing a year in every test.
-fn read(bytes: [u8], chunk_size: Int = 4096, earlier: Series = year_before) -> Climate {
+// Reads a file as if `earlier` had come before its rows.
+fn read_after(earlier: Series, bytes: [u8], chunk_size: Int = 4096) -> Climate {
   var reader = Reader.new()
   reader.series = earlier
   for chunk in bytes.chunks(chunk_size) { reader.add(chunk) }
   reader.finish()
 }
 
-fn read_alone(bytes: [u8]) -> Climate { read(bytes, earlier: Series.new()) }
+// This saves parsing a year in every test.
+fn read(bytes: [u8], chunk_size: Int = 4096) -> Climate {
+  read_after(year_before(), bytes, chunk_size)
+}
+
+// This is quicker, for a file that's to be refused or has a whole year of its own.
+fn read_alone(bytes: [u8]) -> Climate { read_after(Series.new(), bytes) }
 
 // A climate is sealed from these tests too, so they recognize its band by a link's fade.
 fn has_band_top(climate: Climate, top: F64) -> Bool {
@@ -48,14 +61,19 @@ test "a spreadsheet's export is read" {
   expect has_band_top(read(plain.replace("\n", ",note\n")), 45.0)
 }
 
+// A file that's this many minutes too short for its heaviest minute to be left out.
+fn file_short_by(minutes: Int, wet: [Str]) -> Text { file_of(wet, minutes_per_left_out - minutes) }
+
 test "the last line needs no ending" {
-  expect has_band_top(read(file_of(["99"], 9_999) + row(9_999, "42").trim()), 45.0)
+  last_line = row(minutes_per_left_out - 1, "42").trim()
+  expect has_band_top(read(file_short_by(1, ["99"]) + last_line), 45.0)
 }
 
 test "minutes that weren't measured don't count as dry" {
+  weeks_later = row(50_000, "0")
   expect has_band_top(read(file_of(["99", "42", ""])), 102.0)
-  expect has_band_top(read(file_of(["99", "42"], 9_998) + row(50_000, "0")), 102.0)
-  expect has_band_top(read(file_of(["99", "42"], 9_999) + row(50_000, "0")), 45.0)
+  expect has_band_top(read(file_short_by(2, ["99", "42"]) + weeks_later), 102.0)
+  expect has_band_top(read(file_short_by(1, ["99", "42"]) + weeks_later), 45.0)
 }
 
 test "an empty file lacks January" { expect read_alone(each("", header)) fails :short_month(1) }
@@ -79,21 +97,21 @@ fn months_of(year: time.Year, counts: [Int; 12], are_last: Bool) -> Series {
 test "the first month that's a minute short is named, in any year" {
   (year, are_last) = each((0, false), (1969, true), (2024, false), (9999, true))
   var counts = [28_800; 12]
-  expect read("", earlier: months_of(year, counts, are_last)) succeeds
+  expect read_after(months_of(year, counts, are_last), "") succeeds
   for month in reverse 1..=12 {
     counts[month - 1] -= 1
-    expect read("", earlier: months_of(year, counts, are_last)) fails :short_month(month)
+    expect read_after(months_of(year, counts, are_last), "") fails :short_month(month)
   }
 }
 
 test "an impossible rate is refused by its line" {
   rate = each("-0.1", "-9999", "9999", "2500.1", "1e300", "NaN", "inf", "12 mm")
-  expect read(file_of(["2500", rate], 5)) fails :bad_rate(3)
+  expect read_alone(file_of(["2500", rate], 5)) fails :bad_rate(3)
 }
 
 test "a repeated, earlier or partial minute is refused" {
   next = each(row(5, "0"), row(4, "0"), row(6, "0").replace(":00.000Z", ":30.000Z"))
-  expect read(header + row(5, "0") + next) fails :out_of_step(3, next.trim_suffix(",0\n"))
+  expect read_alone(header + row(5, "0") + next) fails :out_of_step(3, next.trim_suffix(",0\n"))
 }
 
 test "five-minute records are refused" {
@@ -199,8 +217,8 @@ test "a stretch may begin at the first measured row, and a bad row after it come
 }
 
 test "a row with no rate still has to be in step" {
-  expect read(header + row(5, "") + row(5, "0")) fails :out_of_step(3, samples.time_of(5))
-  expect read(header + row(5, "0") + row(5, "")) fails :out_of_step(3, samples.time_of(5))
+  expect read_alone(header + row(5, "") + row(5, "0")) fails :out_of_step(3, samples.time_of(5))
+  expect read_alone(header + row(5, "0") + row(5, "")) fails :out_of_step(3, samples.time_of(5))
 }
 
 test "the columns are found by name" {
@@ -247,16 +265,16 @@ test "other columns make no difference, whatever they're called or hold" (
 }
 
 test "a file with two columns of times or of rates is refused" {
-  expect read("time,rate_mm_h,{each("time", "rate_mm_h")}\n" + row(0, "1,2")) fails :missing_column
+  two_alike = "time,rate_mm_h,{each("time", "rate_mm_h")}\n"
+  expect read_alone(two_alike + row(0, "1,2")) fails :missing_column
 }
 
 test "a byte that isn't UTF-8 is never dropped from a time or a rate" {
   bad = [u8(each(0x80, 0xb0, 0xe2, 0xff))]
-  expect read(concat([header, bad, row(0, "1")])) fails :bad_time(
-    2,
-    "\u{fffd}" + samples.time_of(0),
-  )
-  expect read(concat([header, samples.time_of(0), ",", each("", "1"), bad])) fails :bad_rate(2)
+  in_time = concat([header, bad, row(0, "1")])
+  expect read_alone(in_time) fails :bad_time(2, "\u{fffd}" + samples.time_of(0))
+  in_rate = concat([header, samples.time_of(0), ",", each("", "1"), bad])
+  expect read_alone(in_rate) fails :bad_rate(2)
 }
 
 // To CSV, the two marks are the ends of one cell, and the storm's second minute is its text.
@@ -266,65 +284,65 @@ test "ditto marks in a column of notes don't hide a storm" {
     text.add(row(minute, if minute < 2 { `120,"` } else { "0," }))
   }
 
-  expect read(text) fails :not_csv(2)
+  expect read_alone(text) fails :not_csv(2)
 }
 
 test "a quote has to close on its own line, in any row" {
   rows = file_of([]).replace("\n", `,"a, ""b"""` + "\n")
   expect read(rows) succeeds
-  expect read("time,rate_mm_h,\"a\nb\"\n") fails :not_csv(1)
-  expect read(rows + "\n" + row(10_000, "0,\"a\nb\"")) fails :not_csv(10_003)
-  expect read(rows + row(10_000, `0,"a`).trim()) fails :not_csv(10_002)
+  expect read_alone("time,rate_mm_h,\"a\nb\"\n") fails :not_csv(1)
+  expect read_alone(rows + "\n" + row(10_000, "0,\"a\nb\"")) fails :not_csv(10_003)
+  expect read_alone(rows + row(10_000, `0,"a`).trim()) fails :not_csv(10_002)
 }
 
 test "a cell with a quote in it has to be quoted, even in a column that's ignored" {
   rows = file_of([]).replace("\n", ",note\n")
   expect read(rows + row(10_000, `0,"8"" bucket"`)) succeeds
-  expect read(rows + row(10_000, `0,8" bucket`)) fails :not_csv(10_002)
+  expect read_alone(rows + row(10_000, `0,8" bucket`)) fails :not_csv(10_002)
 }
 
-// A row that follows the year before and 9,998 dry rows. It may be out of step, unmeasured or
-// impossible.
-data LateRow { step: Step, hundredths: Hundredths? }
+// A row that comes `step` minutes after the last. It may be out of step, unmeasured or impossible.
+data DrawnRow { step: Step, hundredths: Hundredths? }
 type Step = Int where 0 <= it <= 9
 type Hundredths = Int where -1 <= it <= 250_001
 type ChunkSize = Int where 1 <= it <= 5_000
 
-// The top of the file's band, by README.md's rules and by sorting.
-fn plain_top(late_rows: [LateRow]) -> Int fails Fault {
-  // Of the earlier minutes, only the heaviest 37 can matter.
-  var measured = List.filled(35, 250_000) + [100, 0], minutes = 359_998
-  var minute = 9_997, measured_rows: List<(Int, Int)> = [(9_999, minute)]
-  for index, late in late_rows {
-    minute += late.step
-    if late.step == 0 { fail :out_of_step(10_000 + index, samples.time_of(minute)) }
-    hundredths = late.hundredths else continue
-    if not (0 <= hundredths <= 250_000) { fail :bad_rate(10_000 + index) }
-    measured.push(hundredths)
-    measured_rows.push((10_000 + index, minute))
-    minutes += 1
+// The top of the band for a file of these rows, by README.md's rules and by sorting.
+fn plain_top(rows: [DrawnRow]) -> Int fails Fault {
+  var minute = 0, rates = List<Int>(), lines = List<Int>(), minutes = List<Int>()
+  for index, drawn in rows {
+    line = index + 2
+    minute += drawn.step
+    if drawn.step == 0 { fail :out_of_step(line, samples.time_of(minute)) }
+    hundredths = drawn.hundredths else continue
+    if not (0 <= hundredths <= 250_000) { fail :bad_rate(line) }
+    rates.push(hundredths)
+    lines.push(line)
+    minutes.push(minute)
   }
 
-  for start in 0..measured_rows.size - 60 {
-    steps = List.filled_by(60, at => measured_rows[start + at + 1].1 - measured_rows[start + at].1)
-    if steps.all(step => step > 1) { fail :long_stretch(measured_rows[start].0) }
+  steps = List.filled_by(minutes.size - 1, at => minutes[at + 1] - minutes[at])
+  for start in 0..=steps.size - 60 {
+    if steps[start..start + 60].all(step => step > 1) { fail :long_stretch(lines[start]) }
   }
 
-  reference = measured.sorted().reversed()[minutes / 10_000]
+  reference = rates.sorted().reversed()[rates.size / minutes_per_left_out]
   bands.band_tops.first_where(top => top * 100 >= reference) else panic("each rate has a band")
 }
 
 test "a file gets the band or the fault that a plain reading gives" (
-  late_rows: List<LateRow>,
+  last_rows: List<DrawnRow>,
   chunk_size: ChunkSize,
 ) {
-  var text = file_of([], 9_998), minute = 9_997
-  for late in late_rows {
-    minute += late.step
-    text.add(row(minute, late.hundredths.map(n => (F64(n) / 100.0).to_fixed(2)) else ""))
+  // The dry rows stop just short, so that the last rows decide whether a minute is left out.
+  rows = List.filled(minutes_per_left_out - 2, DrawnRow { step: 1, hundredths: 0 }) + last_rows
+  var text = Text(header), minute = 0
+  for drawn in rows {
+    minute += drawn.step
+    text.add(row(minute, drawn.hundredths.map(n => (F64(n) / 100.0).to_fixed(2)) else ""))
   }
 
-  top = plain_top(late_rows) catch fault {
+  top = plain_top(rows) catch fault {
     expect read(text, chunk_size) fails fault
     return
   }
@@ -333,9 +351,9 @@ test "a file gets the band or the fault that a plain reading gives" (
 }
 
 test "a file of another shape is refused" {
-  expect read(each("time,rain\n", "when,rate_mm_h\n") + row(0, "1")) fails :missing_column
-  expect read(header + "\nyesterday,1\n") fails :bad_time(3, "yesterday")
-  expect read(header + row(0, each("1,5", `"1`))) fails :not_csv(2)
+  expect read_alone(each("time,rain\n", "when,rate_mm_h\n") + row(0, "1")) fails :missing_column
+  expect read_alone(header + "\nyesterday,1\n") fails :bad_time(3, "yesterday")
+  expect read_alone(header + row(0, each("1,5", `"1`))) fails :not_csv(2)
 }
 
 test "no bytes make the reader panic" (bytes: List<u8>) {
