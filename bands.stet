@@ -8,6 +8,7 @@
 
 import ./fade { FadeCurve }
 import ./link { Link }
+import ./rain_rate { Rate }
 
 part proofs/bands
 
@@ -32,11 +33,6 @@ pub table Gauge | max_step: Rate | wide_tops: List<Rate> {
 
 const band_count = 50
 type Band = Int where 0 <= it < band_count
-
-// A minute's rain in mm/h, rounded up, which never moves it to another band. The heaviest minute
-// ever reported is about 2,300, so anything above this is a fault or a code such as 9999.
-pub type Rate = Int where 0 <= it <= max_rate
-pub const max_rate = 2500
 
 // 0.01% of the time is one minute in this many.
 const minutes_per_exceedance = 10_000

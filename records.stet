@@ -2,9 +2,10 @@
 
 import csv
 import time
-import ./bands { Climate, Rate }
+import ./bands { Climate }
+import ./rain_rate { is_possible_rate, round_up }
 import ./series { Minute, Series }
-import ./time_cell { has_control, is_possible_rate, shown_time }
+import ./time_cell { has_control, shown_time }
 
 // A fault gives a line number, a month or a time that `shown_time` has passed. Never add any
 // other text or value from a cell, since it could be a licensed rate.
@@ -190,14 +191,6 @@ fn read_minute(rows: csv.LineReader, earlier: Series) -> Minute fails Fault {
 // Returns none if several columns have this name, since any of them could be the one that's meant.
 fn only_cell(rows: csv.LineReader, column: Str) -> Str? {
   if rows.names.count(name => name == column) == 1 { rows.get(column) } else { none }
-}
-
-fn round_up(rate_mm_h: F64) -> Rate? {
-  claim (result is not none) == (0.0 <= rate_mm_h <= 2500.0)
-  claim if result is some(rate) { F64(rate) == rate_mm_h.ceil() }
-
-  if rate_mm_h < 0.0 { return none }
-  Rate.of(try rate_mm_h.ceil().to_int())
 }
 
 // Whether the fault shows a time that's really a rain rate, or has a control character.

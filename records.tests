@@ -1,6 +1,7 @@
 import time
 import ./fade { FadeCurve }
 import ./link { Link }
+import ./rain_rate { Rate }
 import ./samples { file_of, header, row }
 
 // A site's reference rate leaves out one of its heaviest minutes for each this many that it has.

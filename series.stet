@@ -5,7 +5,8 @@
 // A stretch is some long steps in a row.
 
 import time { Month }
-import ./bands { Climate, Rate, Tally }
+import ./bands { Climate, Tally }
+import ./rain_rate { Rate }
 
 part series_spec, proofs/series
 

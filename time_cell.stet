@@ -4,7 +4,7 @@
 
 import time
 import unicode
-import ./bands
+import ./rain_rate { is_possible_rate, max_rate }
 
 const max_shown_chars = 40
 
@@ -28,10 +28,6 @@ pub fn shown_time(cell: Str) -> Text? {
   if text.is_empty() or text.char_count() > max_shown_chars { return none }
   if has_control(text) or could_hold_rate(text) { return none }
   text
-}
-
-pub spec fn is_possible_rate(cell: Str) -> Bool {
-  cell.to_float() is some(mm_h) and 0.0 <= mm_h <= 2500.0
 }
 
 // Whether the text has a character that could act on a terminal, break a line or reorder it.
@@ -67,7 +63,7 @@ fn could_hold_rate(cell: Str) -> Bool {
   claim if is_possible_rate(cell) { result }
   claim terminates
 
-  if cell.to_float() is some(mm_h) and 0.0 <= mm_h <= F64(bands.max_rate) { return true }
+  if cell.to_float() is some(mm_h) and 0.0 <= mm_h <= F64(max_rate) { return true }
 
   // A person can read a rate in another script's digits, which no layout has.
   if cell.chars.any(c => unicode.is_digit(c) and not c.is_digit()) { return true }
@@ -91,7 +87,7 @@ fn could_hold_rate(cell: Str) -> Bool {
 }
 
 fn is_too_large_for_rate(number: [u8]) -> Bool {
-  number.to_float() is some(mm_h) and mm_h > F64(bands.max_rate)
+  number.to_float() is some(mm_h) and mm_h > F64(max_rate)
 }
 
 fn longest_layout_size(text: [u8]) -> Size? {
