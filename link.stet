@@ -23,6 +23,8 @@ pub type Refusal =
   | unsupported_frequency
   | unsupported_target
   | bad_margin
+  // No link of up to 60 km gets this. It's from when longer ones were allowed, and it stays because
+  // callers may match it, and because it's only tested that every fade is small enough to count.
   | fade_too_large
 
 Refusal is Shown {
