@@ -1,6 +1,7 @@
 // Fade margins, which come only in half-decibel steps.
 
-// This keeps each step exact as a float. No link that fits in the solar system comes near it.
+// This keeps each step exact as a float. No link of up to 60 km comes near it, but that's only
+// tested, so the proofs need a limit of their own.
 pub const max_fade_db = 1e12
 
 // The margin for that fade.
@@ -15,6 +16,9 @@ Margin is Shown {
 }
 
 pub fn Margin.decibels(self) -> F64 { F64(@half_decibel_steps) / 2.0 }
+
+// What the claims take some steps to be worth. It's apart from `decibels`, which they check.
+pub spec fn decibels_in(half_decibel_steps: Size) -> F64 { F64(half_decibel_steps) / 2.0 }
 
 // Returns the smallest margin that covers a fade, or none if the fade is out of range.
 pub fn covering(exact_db: F64) -> Margin? {

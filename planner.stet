@@ -5,7 +5,7 @@
 
 import ./availability
 import ./fade { FadeCurve }
-import ./margin { Margin, max_steps }
+import ./margin { Margin, decibels_in, max_steps }
 import ./route { Outage, max_hops }
 
 part proofs/planner
@@ -56,8 +56,6 @@ pub fn menu_for(curve: FadeCurve, ceiling_db: F64) -> List<Choice> {
     steps += 1
   }
 }
-
-spec fn decibels_in(steps: Size) -> F64 { Margin { half_decibel_steps: steps }.decibels() }
 
 pub spec fn outage_with(curve: FadeCurve, steps: Size) -> Int {
   opaque

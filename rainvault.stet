@@ -14,7 +14,7 @@ import ./availability
 import ./bands
 import ./fade
 import ./link
-import ./margin
+import ./margin { decibels_in }
 import ./planner
 import ./records
 import ./route
@@ -131,8 +131,6 @@ pub proof fn answers_are_for_the_top_of_the_band(site: Site, path: Link, target:
 }
 
 spec fn Site.band_top(self) -> Int { bands.band_top_for(series.rates_of(@minutes)) }
-
-spec fn decibels_in(half_decibel_steps: Size) -> F64 { F64(half_decibel_steps) / 2.0 }
 
 // Whether `margin_db` is at least the margin that the site gives for this target.
 spec fn Site.is_enough(self, path: Link, margin_db: F64, target: Percent) -> Bool {
