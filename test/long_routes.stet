@@ -36,9 +36,12 @@ fn main() -> u8 {
   io.with_temp_folder(folder => {
     // The first should take under a second. The limits leave room for a slow or busy machine.
     just_under_100_db = Link { length_km: 16.0, frequency_ghz: 38.0, polarization: :horizontal }
-    deepest_fade = Link { length_km: 60.0, frequency_ghz: 20.0, polarization: :horizontal }
+    deep_fade = Link { length_km: 60.0, frequency_ghz: 20.0, polarization: :horizontal }
+    deeper_fade = Link { ..deep_fade, frequency_ghz: 40.0 }
+    top_band = site_with_storm(folder, "2500")
     is_good = plans_well(site_with_storm(folder, "70"), just_under_100_db, 85.0, 100.0, 5s)
-      and plans_well(site_with_storm(folder, "2500"), deepest_fade, 1000.0, 3000.0, 60s)
+      and plans_well(top_band, deep_fade, 1000.0, 3000.0, 60s)
+      and plans_well(top_band, deeper_fade, 1000.0, 3000.0, 60s)
     if is_good { 0 } else { 1 }
   })
 }
