@@ -29,7 +29,8 @@
   interpolated.
 - P.530's `log10 (f/10)^0.8` is read as `log10((f/10)^0.8)`.
 - A refused time's 40 characters are Unicode code points, and the spaces that are dropped from its
-  ends are ASCII whitespace. A byte in it that isn't UTF-8 is shown as U+FFFD, and nothing is escaped.
+  ends are ASCII whitespace. A byte in it that isn't UTF-8 is shown as U+FFFD, and nothing is
+  escaped.
 - An outage is one long step, however long it lasts, so a long stretch can begin just before it.
 - Hidden files and subfolders aren't sites.
 - A single link's negative margin gives `:below_99`, and isn't refused.

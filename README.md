@@ -1,12 +1,26 @@
 # rainvault
 
-A Stet package that turns licensed one-minute rain-rate records into fade margins and
-availabilities for point-to-point microwave links, and for routes of several hops, without giving
-out the records or their percentiles.
+Rain can fade a point-to-point microwave link until it drops out. This Stet package tells a planning
+tool how much fade margin a link needs to be available for a given share of the time, and what
+availability a given margin gives. It does the same for a route of several hops.
 
-## Using it
-Add it with `stet add PATH_TO_THIS_FOLDER firm/rainvault`, and put `may use files.read` below its
-entry in your package.stet. If that file limits your program, give it `may read records` too.
+It works from one-minute rain-rate records, whose license forbids passing on the raw statistics. It
+never gives out the records or their percentiles, so its answers can go into reports for customers.
+
+## A first margin
+Start in this folder. These commands make a new tool beside it, give the tool a year of made-up
+records for the sites harbor and rainforest, and add the package with permission to read files.
+
+```sh
+vault=$PWD
+stet new ../first_tool tool empty
+stet run demo/make_records.stet -- ../first_tool/records
+cd ../first_tool
+stet add "$vault" firm/rainvault
+echo '  may use files.read' >> package.stet
+```
+
+Replace the tool's src/main.stet with this program.
 
 ```stet
 import grants
@@ -16,31 +30,29 @@ fn main() {
   site = rainvault.load_site(grants.readable("records"), "harbor")
   link = Link { length_km: 8.0, frequency_ghz: 18.0, polarization: :vertical }
 
-  Console.print("{site.margin(link, 99.99)}")  // 15.5 dB
-  Console.print("{site.availability(link, 25.0)}")  // at least 99.998%
+  Console.print("99.99% needs {site.margin(link, 99.99)}")
+  Console.print("25 dB gives {site.availability(link, 25.0)}")
 }
 ```
 
-| Call | What it does |
-|-|-|
-| `site_names(folder)` | Lists the folder's sites. |
-| `load_site(folder, name)` | Reads one site's records, or fails with a `LoadError`. It takes about 0.1 s for each year of records, so keep the `Site`. |
-| `site.margin(link, target)` | Returns the `Margin` for a target from 99% to 99.999%, which has up to four decimal places. Read it with `decibels()` or `half_decibel_steps`. |
-| `site.availability(link, margin_db)` | Returns `:at_least(percent)`, up to 99.999%, or `:below_99`. Only the margin's whole half-decibel steps count. `reaches(target)` compares it with a target. |
+The first of these commands lets the tool read the folder called records, and the second runs it.
 
-A link has a positive length of at most 60 km, a frequency from 1 to 100 GHz, and a polarization
-that's `:horizontal`, `:vertical` or `:circular`. A bad question fails with a `Refusal`.
+```sh
+stet needs --fix
+stet run
+```
 
-The demo prints one link's answers for each site in a folder. To try it on made-up records:
+The tool prints:
 
-    stet build demo/make_records.stet -o tmp/make_records
-    stet build demo/main.stet -o tmp/demo
-    tmp/make_records tmp/records
-    tmp/demo tmp/records
+```text
+99.99% needs 15.5 dB
+25 dB gives at least 99.998%
+```
 
-## Routes
-A route is a list of 1 to 50 hops, numbered from 1. A hop is a link at a loaded site, and hops may
-share a site. Neither question reads any records.
+## A first plan
+A route is a list of hops, and a hop is a link at a site. A hop may have a ceiling, which is the
+most margin that its radios can give. This program asks what two margins give, and then plans the
+margins for a target. Put it in src/main.stet in place of the first one.
 
 ```stet
 import grants
@@ -55,27 +67,56 @@ fn main() {
   second = Hop { site: rainforest, link: short, ceiling_db: 40.0 }
 
   answer = rainvault.route_availability([first.with_margin(17.0), second.with_margin(29.0)])
-  Console.print("{answer.end_to_end}")  // at least 99.9802%
-
+  Console.print("17 dB and 29 dB give {answer.end_to_end}")
   Console.print("{rainvault.plan_route([first, second], 99.98)}")
-  // margins: 16.5 dB, 29.5 dB
-  // route: at least 99.9802%, with an outage of at most 105 minutes a year
-  // hop 1: at least 99.9923%
-  // hop 2: at least 99.9879% (weakest)
 }
 ```
 
-`route_availability(hops)` says what the hops' margins give. It takes a `HopWithMargin` for each,
-which has a site, a link, a margin and perhaps a `ceiling_db`, the most margin that its radios can
-give. `with_margin` keeps the hop's ceiling, and **a margin counts only up to the ceiling**. Print
-the `RouteAvailability` for a report, or read its parts:
+```sh
+stet run
+```
 
-| Part | What it is |
+The tool prints:
+
+```text
+17 dB and 29 dB give at least 99.9802%
+margins: 16.5 dB, 29.5 dB
+route: at least 99.9802%, with an outage of at most 105 minutes a year
+hop 1: at least 99.9923%
+hop 2: at least 99.9879% (weakest)
+```
+
+There's also a demo, which prints one link's answers for each site in a folder. Run it from the
+package's folder, with `stet run demo/main.stet -- ../first_tool/records`.
+
+## Asking about a link
+| Call | What it does |
 |-|-|
-| `hops` | What each hop's site answers for its link and the margin that counts. Hop 1 is `hops[0]`. |
-| `end_to_end` | 100% minus the sum of the hops' outages. It's `:below_99` if any hop is, or if the sum is over 1%. |
-| `outage_minutes_per_year` | That sum in a year of 525,960 minutes, rounded up, or none if the route is below 99%. |
-| `weakest_hop` | The number of the hop with the lowest availability, or the first on a tie. All hops below 99% tie. |
+| `site_names(folder)` | It lists the folder's sites. |
+| `load_site(folder, name)` | It reads one site's records, or fails with a `LoadError`. That takes about 0.1 s for each year of records, so keep the `Site`. |
+| `site.margin(link, target)` | It returns the `Margin` for a target from 99% to 99.999%, which has up to four decimal places. Read it with `decibels()` or `half_decibel_steps`. |
+| `site.availability(link, margin_db)` | It returns `:at_least(percent)`, up to 99.999%, or `:below_99`. Only the margin's whole half-decibel steps count. `reaches(target)` compares it with a target. |
+
+A link has a positive length of at most 60 km, a frequency from 1 to 100 GHz, and a polarization
+that's `:horizontal`, `:vertical` or `:circular`. A bad question fails with a `Refusal`.
+
+## Asking about a route
+A route has 1 to 50 hops, which are numbered from 1 and may share a site. Neither question reads any
+records.
+
+`route_availability(hops)` says what the hops' margins give. It takes a `HopWithMargin` for each,
+which has a site, a link, a margin and perhaps a `ceiling_db`. `with_margin` keeps the hop's
+ceiling, and **a margin counts only up to the ceiling**. Print the `RouteAvailability` for a report,
+or read its parts:
+
+- `hops` holds what each hop's site answers for its link and the margin that counts. Hop 1 is
+  `hops[0]`.
+- `end_to_end` is 100% minus the sum of the hops' outages. It's `:below_99` if any hop is, or if the
+  sum is over 1%.
+- `outage_minutes_per_year` is that sum in a year of 525,960 minutes, rounded up. It's none if the
+  route is below 99%.
+- `weakest_hop` is the number of the hop with the lowest availability, or of the first on a tie. All
+  hops below 99% tie.
 
 **Adding the outages is cautious.** It counts as if no two hops ever faded together, though one
 storm often fades several. And since no hop is promised more than 99.999%, **a route can't be
@@ -85,16 +126,20 @@ fifty.
 `plan_route(hops, target)` finds the margins that reach a target from 99% to 99.999% with the least
 total dB. On a tie it takes the highest availability, and then the smallest margin on hop 1, on hop
 2 and so on. Each margin is within its hop's ceiling, of which only the whole half-decibel steps
-count. The `Plan` has the `margins` and their `availability`, and prints as above. Fifty hops of
-nearly 100 dB each take about 0.3 s, and the deepest fades about 2 s.
+count. The `Plan` has the `margins` and their `availability`.
+
+Deep fades take longer to plan. In a built program, fifty hops of nearly 100 dB each take up to
+about a second. Fifty hops of 60 km at 40 GHz, horizontal, in the top band are about the slowest,
+and take 4 to 8 s for 99%, depending on the machine.
 
 Both questions fail with the first `RouteRefusal` that applies:
 
-1. `:bad_hop_count`, for no hops or more than 50.
-2. `:bad_hop(number, reason)`, for the first hop with a bad length, else a bad frequency, else a
+1. `:bad_hop_count` means that there are no hops, or more than 50.
+2. `:bad_hop(number, reason)` names the first hop with a bad length, else a bad frequency, else a
    margin or ceiling that isn't a number. A negative one isn't bad, and puts that hop below 99%.
-3. `:unsupported_target`.
-4. `:out_of_reach(best)`, with the route's best availability within its ceilings.
+3. `:unsupported_target` means that a plan's target is out of range.
+4. `:out_of_reach(best)` means that no plan reaches the target. It holds the route's best
+   availability within its ceilings.
 
 ## The records
 The folder has one file for each site, called NAME.csv. It has one column called `time` and one
@@ -105,54 +150,52 @@ called `rate_mm_h`. Other columns are ignored.
     2025-01-01T00:01:00Z,12.4
     2025-01-01T00:02:00Z,
 
-There's one row for each minute, in order, dry minutes included. Each row is one line, so a quote
-has to close on the line where it opens. A rate is from 0 to 2,500 mm/h. A minute with no row or no
-rate wasn't measured, and isn't counted.
+There's one row for each minute, in order, dry minutes included. A time is an RFC 3339 timestamp,
+and a rate is from 0 to 2,500 mm/h. A minute with no row or no rate wasn't measured, and isn't
+counted.
 
-If a row's time is refused, the error shows it as the file writes it, without the CSV's quotes or
-spaces at either end:
+A site is refused for the first of these reasons that applies, and the other sites can still be
+loaded.
 
-    the records for the site harbor are invalid: the time on line 2 ("2025-01-01T00:00:00") isn't an RFC 3339 timestamp
+1. **A row is bad.** Each row has to be one line of CSV with a good time and a good or blank rate,
+   and has to come one or more whole minutes after the last. The error gives its line.
+2. **Most steps are long.** A step is the time from one measured minute to the next, and it's long
+   if it's over a minute. Averages over several minutes would flatten a storm's peak.
+3. **There's a long stretch**, which is 60 long steps in a row. The error gives the line of the
+   measured row where the first one begins.
+4. **A month falls short.** Each of the twelve calendar months needs at least 28,800 measured
+   minutes, which is 20 days. Months go by UTC, and the same month of different years adds up. The
+   error names the first that falls short, counting from January.
+5. **There's no light rain**, which is a minute above 0 and at most 16 mm/h. Records with no rain at
+   all get the same error.
 
-That error's `problem` is `:invalid(:bad_time(line, time))`. For a time that isn't one or more whole
-minutes after the last, it's `:invalid(:out_of_step(line, time))`. The time is none, and the message
-gives just the line, if the cell is empty, is longer than 40 characters or **could hold a rain
-rate**, as it does when the columns are swapped. That's any cell with a number up to 2,500 that
-isn't part of a date or a time of day in a usual layout, such as `73.25` or
-`2025-01-01T00:00:00Z;12`. A rate that reads as part of a time, as the 12 would in
-`2025-01-01 00:00:12`, can't be noticed.
+## Warnings about records
+The package doesn't guess at records that look valid, so find out how your supplier writes them.
+These all load, and can mislead you:
 
-The time is none too if, once trimmed, it has a **control character**, which could clear a terminal
-or overwrite a line. Those are U+0000 to U+001F, U+007F to U+009F, U+2028 to U+202E and U+2066 to
-U+2069. In a site's name, an error's text escapes those and other direction marks, as in `\u{1b}`.
-`site_names`, `site.name` and an error's `site` give the name as it is, so escape it before you
-print it, as the demo does.
+- **A storm whose rates are blank, or a month that's filled in with zeros, can make a margin far too
+  small.** At a site whose only storm is an hour at 80 mm/h, either one takes the first example's
+  link from 31.5 dB to 3.5 dB.
+- **Five-minute averages can make a margin too small.** They aren't noticed if they're repeated for
+  every minute, or if they last for less than five hours at a time.
+- **A missing-data code such as 999.9 is taken as real rain**, and makes a margin too large.
+- **Months that were measured more often weigh more**, since all measured minutes count alike. Give
+  the package whole years, because the answers are about an average year.
+- **A file that's cut short inside its last rate loads**, so a last rate of 120 may count as 12.
+- **One stray minute that's lighter than a tip can give a tipping bucket's site narrower bands**,
+  and a margin can then give its exact rate away. A single rate above 0 and at most 2 mm/h, from a
+  correction or another gauge, does that to any bucket. For a 0.25 mm or 0.01 inch bucket, so does
+  one of up to 12 mm/h. The next section explains the bands.
 
-Averages over several minutes flatten a storm's peak. So a site is refused if most of the steps from
-one measured minute to the next are longer than a minute, or if 60 steps in a row are. Rows with no
-rate make no difference. The second error's `problem` is `:invalid(:long_stretch(line))`, with the
-line of the measured row where the first such stretch begins:
+These can puzzle you when a site is refused:
 
-    the records for the site harbor are invalid: the rates are more than a minute apart for a long stretch from line 84962
-
-**Shorter stretches aren't noticed**, so a storm that's given as up to five hours of five-minute
-averages can still get too small a margin.
-
-A site needs at least 28,800 measured minutes (20 days) in each of the twelve calendar months.
-Months go by UTC, and the same month of different years adds up. Otherwise it's refused, and the
-error names the first month that falls short, counting from January. All measured minutes count
-alike, so **months that were measured more often weigh more**. Give it whole years, since the
-answers are about an average year.
-
-A site also needs some light rain, which is a minute above 0 and at most 16 mm/h. Records with
-none, or with no rain at all, are refused with the same error.
-
-If several refusals apply, a bad row comes first, then rates that are mostly more than a minute
-apart, then a long stretch, then a short month, then no light rain.
-
-The package doesn't guess at records that look valid. **Five-minute averages that are repeated for
-every minute, and missing-data codes such as 999.9, are taken as real rain.** The first make a
-margin too small and the second too large, so find out how the supplier writes these things.
+- **A cell with a quote in it has to be quoted, even in an ignored column.** Write `8" bucket` as
+  `"8"" bucket"`, and close each quote on the line where it opens. The error only says that the line
+  isn't a CSV row.
+- **Some harmless times, such as `20250101 0001`, aren't shown in an error**, since part of them
+  could be a rain rate. The error still gives the line.
+- **The demo stops at the first refused site**, and prints nothing for those after it. A tool that
+  should go on has to catch the `LoadError`.
 
 ## How the answers are worked out
 The fade comes from ITU-R P.530-17 and P.838-3, and covers rain alone. The ITU vouches for the
@@ -178,22 +221,21 @@ rate above 0.
 
 | Lightest rain | Bands |
 |-|-|
-| At most 2 mm/h | The ordinary ones. |
-| Above 2 and at most 12 mm/h | **Wide bands**, whose tops are 25, 50, 83, 113, 138, 168, 204, 248 and 301 mm/h, and then the ordinary ones from 332 up. |
-| Above 12 and at most 16 mm/h | Wide bands whose first tops are 35, 61, 92 and 138 mm/h, and then the same as above from 168 up. |
-| Above 16 mm/h, or no rain | None, since the site is refused. |
+| At most 2 mm/h | The site gets the ordinary bands. |
+| Above 2 and at most 12 mm/h | It gets **wide bands**, whose tops are 25, 50, 83, 113, 138, 168, 204, 248 and 301 mm/h, and then the ordinary ones from 332 up. |
+| Above 12 and at most 16 mm/h | It gets wide bands whose first tops are 35, 61, 92 and 138 mm/h, and then the same as above from 168 up. |
+| Above 16 mm/h, or no rain | It's refused. |
 
 A wide band gets just the answers that a finer gauge's site with the same top gets, so it can cost
-much more margin. **One light minute makes a gauge count as fine.** If a bucket's records have a
-single rate above 0 and at most 2 mm/h, from a correction or another gauge, the site gets the
-ordinary bands, and a margin can give its exact rate away. For a 0.25 mm or 0.01 inch bucket, a
-stray rate of up to 12 mm/h can do that too. The wide bands are made for buckets of 0.1 mm, 0.2 mm,
-0.25 mm and 0.01 inch, and one of them can hold a single rate of another gauge.
+much more margin. The wide bands are made for buckets of 0.1 mm, 0.2 mm, 0.25 mm and 0.01 inch, and
+one of them can hold a single rate of another gauge.
 
 The package can't guard the files themselves. A program that can grant the folder can also open it,
 so limit who can run programs where the records are.
 
 ## What's proved
+Stet's prover has shown that these hold for every input.
+
 **The answers**
 - A margin is a whole number of half-decibel steps. It's never below the exact margin, and one step
   less would be.
@@ -210,8 +252,8 @@ right, and that they cover every lighter rain too, is only tested.
 
 **Routes**
 - Each hop's availability is its site's answer for that link and margin, or for its ceiling if
-  that's lower. The route's availability, minutes and weakest hop follow from those as the table
-  above says.
+  that's lower. The route's availability, minutes and weakest hop follow from those as "Asking
+  about a route" says.
 - Whatever margin a hop is given, its ceiling is enough for the availability that it's promised.
 - A route is never more available than its weakest hop, and raising margins never lowers its
   availability.
@@ -249,10 +291,10 @@ These proofs say nothing of how long a call takes, or of how an answer or an err
   A row with no rate isn't counted, and no minute is counted twice.
 - A row is refused exactly when it isn't one line of CSV, doesn't have one good time and one good or
   blank rate, or isn't a whole number of minutes after the one before.
-- A file of good rows is refused exactly when most of its measured minutes are more than a minute
-  apart, 60 steps in a row between them are longer than a minute, a month has fewer than 28,800 of
-  them, or none has light rain. The reason that's given is the first of those that applies. The line
-  is where the first long stretch begins, and the month is the first that falls short.
+- A file of good rows is refused exactly when most of its steps are long, 60 in a row are, a month
+  has fewer than 28,800 measured minutes, or no minute has light rain. The reason that's given is
+  the first of those that applies. The line is where the first long stretch begins, and the month is
+  the first that falls short.
 - Every `Site` comes from records that have 28,800 measured minutes in each month, and no 60 long
   steps in a row.
 - A site's band is the one that holds the 0.01% rate of its measured minutes. It's a wide one
@@ -269,22 +311,46 @@ The compiler also checks that a caller can't read, print or compare what's insid
 later needs claims of its own.
 
 ## What's only tested
-- The ITU formulas, for all three polarizations: against P.838's table, against worked examples, and
-  against a plain version of P.530 at every 0.1 GHz.
-- That the answer for a band is never more hopeful than the method's answer for the site's own rate,
-  and that both ends of every ordinary band get the plain version's answers for its top.
-- That a wide band never gives a link a smaller margin or a higher availability than the ordinary
-  one.
-- That a wide band never gives a plan a smaller total. One of its hops can get less, since the
-  outage is then shared differently.
-- How a route's answers are printed, and how long a plan takes.
-- That every link of up to 60 km has a margin, and that none gets over 1.5 dB less than a shorter
-  one.
-- That the margin for a target gives at least that target back, and that only a margin's whole steps
-  count.
-- Reading whole files, against a plain reading of generated ones, and up to twenty years of minutes.
-- That a refused time is shown if it's a timestamp or has a usual layout, and isn't if there's a
-  rate beside it.
-- Which files `site_names` lists, that no error's text quotes a rate, and that it escapes a site's
-  name.
-- That a tool can be released, whichever of the package's calls it uses.
+Tests check these on many inputs, but nothing proves them.
+
+- The ITU formulas match P.838's table, some worked examples, and a plain version of P.530 at every
+  0.1 GHz, for all three polarizations.
+- The answer for a band is never more hopeful than the method's answer for the site's own rate, and
+  both ends of every ordinary band get the plain version's answers for its top.
+- A wide band never gives a link a smaller margin or a higher availability than the ordinary one.
+- A wide band never gives a plan a smaller total. One of its hops can get less, since the outage is
+  then shared differently.
+- A route's answers are printed as shown above, and the longest routes are planned in good time.
+- Every link of up to 60 km has a margin, and none gets over 1.5 dB less than a shorter one.
+- The margin for a target gives at least that target back, and only a margin's whole steps count.
+- Generated files get the band or the error that a plain reading gives, and twenty years of minutes
+  can be loaded.
+- A refused time is shown if it's a timestamp or has a usual layout, and isn't if there's a rate
+  beside it.
+- `site_names` lists just the folder's visible CSV files.
+- No error's text quotes a rate, and it escapes a site's name.
+- A tool can be released, whichever of the package's calls it uses.
+- The steps for a first margin and a first plan print what's shown above.
+
+## Fine points about load errors
+A `LoadError` has the `site` that was asked for and a `problem`, which is `:unknown_site`,
+`:unreadable(reason)` or `:invalid(fault)`. A long stretch's fault is `:long_stretch(line)`. A
+refused time's is `:bad_time(line, time)`, or `:out_of_step(line, time)` if it isn't one or more
+whole minutes after the last. The time is shown as the file writes it, without the CSV's quotes or
+spaces at either end:
+
+    the records for the site harbor are invalid: the time on line 2 ("2025-01-01T00:00:00") isn't an RFC 3339 timestamp
+
+The time is none, and the message gives just the line, in these cases:
+
+- The cell is empty, or is longer than 40 characters.
+- It could hold a rain rate, as it does when the columns are swapped. That's any cell with a number
+  up to 2,500 that isn't part of a date or a time of day in a usual layout, such as `73.25` or
+  `2025-01-01T00:00:00Z;12`. A rate that reads as part of a time, as the 12 would in
+  `2025-01-01 00:00:12`, can't be noticed.
+- Once trimmed, it has a control character, which could clear a terminal or overwrite a line. Those
+  are U+0000 to U+001F, U+007F to U+009F, U+2028 to U+202E and U+2066 to U+2069.
+
+In a site's name, an error's text escapes those characters and other direction marks, as in
+`\u{1b}`. `site_names`, `site.name` and an error's `site` give the name as it is, so escape it
+before you print it, as the demo does.

@@ -1,5 +1,5 @@
 #!/bin/sh
-# Runs the demo on made-up records, as README.md does.
+# Runs the demo on made-up records.
 set -e
 
 work=$(mktemp -d)

@@ -24,9 +24,9 @@ release() (
   nice stet release
 )
 
-# Prints the first example under this heading of README.md.
+# Prints the first program under this heading of README.md.
 example() {
-  sed -n "/^## $1/,/^\`\`\`$/p" README.md | sed '1,/^```stet/d; $d'
+  sed -n "/^## $1/,\$p" README.md | sed '1,/^```stet/d' | sed '/^```$/,$d'
 }
 
 # Prints a program that runs these statements.
@@ -62,8 +62,8 @@ for name in $names; do
   echo "$calls" | grep -q "\.$name(" || { echo "no tool calls $name"; exit 1; }
 done
 
-example Routes | release
-example 'Using it' | release
+example 'A first plan' | release
+example 'A first margin' | release
 program_with "$calls" | release
 
 if [ "$mode" = cold ]; then
