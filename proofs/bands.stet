@@ -14,9 +14,6 @@ proof fn first_rare_top_holds_the_rate(rates: [Rate], band: Band) {
   } by {
     limit_covers_rate(rates, top)
   }
-
-  prove every lower in 0..band { band_tops[lower] < reference_rate(rates) }
-  prove reference_rate(rates) <= band_tops[band]
 }
 
 proof fn limit_covers_rate(rates: [Rate], limit: Int) {
@@ -34,6 +31,6 @@ proof fn two_tips_share_a_band(gauge: Gauge, step: Int, rate: Rate) {
   spec tips = top * 100 / step
 
   claim tips >= 2
-  claim band_top(gauge, tipped(step, tips)) == top by { cases step }
-  claim band_top(gauge, tipped(step, tips - 1)) == top by { cases step }
+  claim band_top(gauge, tipped(step, tips)) == top
+  claim band_top(gauge, tipped(step, tips - 1)) == top
 }

@@ -1,5 +1,8 @@
 // What's proved about several questions on a route, and why. The public claims come first. The
 // lemmas after them tie the planner's menus and choices to the answers that a route's sites give.
+//
+// A few steps here and in proofs/planner.stet could be pruned, but a caller's release has to find
+// these proofs again by itself. Run slow/cold_releases.sh after removing any.
 
 part of rainvault
 
@@ -138,21 +141,12 @@ pub proof fn only_the_bands_show_in_a_plan(a: [Hop], b: [Hop], target: Percent) 
   claim if plan_route(a, target) fails reason { plan_route(b, target) fails reason }
 
   only_the_bands_show_in_an_answer(at_ceilings(a), at_ceilings(b))
-  prove every at in 0..a.size { identical(a[at].site.climate, b[at].site.climate) } by {
-    same_top_is_same_climate(a[at].site, b[at].site)
-  }
-
+  prove every at in 0..a.size { identical(a[at].site.climate, b[at].site.climate) }
   prove every at in 0..a.size { menus_for(a)[at] == menus_for(b)[at] }
   prove menus_for(a) == menus_for(b)
   if plan_route(a, target) returns plan {
     only_the_bands_show_in_an_answer(with_margins(a, plan.margins), with_margins(b, plan.margins))
   }
-}
-
-proof fn same_top_is_same_climate(a: Site, b: Site) {
-  require a.band_top() == b.band_top()
-
-  claim identical(a.climate, b.climate)
 }
 
 spec fn are_menus_for(hops: [Hop], menus: [List<planner.Choice>]) -> Bool {

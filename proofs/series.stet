@@ -35,6 +35,4 @@ proof fn blank_changes_no_stretch(earlier: [Minute], minute: Minute) {
   require minute.rate is none
 
   claim first_stretch_line(earlier + [minute]) == first_stretch_line(earlier)
-
-  prove measured(earlier + [minute]) == measured(earlier)
 }
